@@ -1,0 +1,72 @@
+// One dumpling's life in the pot. It rises and sinks a few times, then splits, and then bursts.
+import random { Rng }
+import ./combinations { Face, Morsel, Stars }
+
+// The game moves on by at most this many milliseconds between two pictures, so a slow device or a
+// hidden tab can't skip a warning.
+pub const longest_step = 50
+pub type Step = Int where 0 <= it <= longest_step
+
+// The times are in milliseconds.
+pub table Heat | label: Str | time_under: Int | time_afloat: Int | time_split: Int {
+  simmer       | "Simmer"   | 1900            | 6000             | 4500
+  boil         | "Boil"     | 1400            | 4200             | 3000
+  furious      | "Furious"  | 1000            | 2700             | 2000
+}
+
+pub type Stage = under | afloat | split | burst
+
+// The number that a dumpling will show each time that it surfaces. Its skin gives way on the last.
+pub type Rolls = List<Face> where 3 <= it.size <= 5
+
+pub type Dumpling {
+  rolls: Rolls,
+  pub readonly stars: Stars = 1,
+  pub readonly stage: Stage = :under,
+  pub readonly time_in_stage: Int = 0,
+}
+  claim @stars <= @rolls.size
+
+pub fn Dumpling.new(take rolls: Rolls) -> Dumpling { Dumpling { rolls } }
+
+pub fn Dumpling.rolled(edit rng: Rng) -> Dumpling {
+  Dumpling(List.filled_by(rng.between(3, 5), _ => rng.between(1, 6)))
+}
+
+pub fn Dumpling.morsel(self) -> Morsel { Morsel { face: @rolls[@stars - 1], stars: @stars } }
+
+pub fn Dumpling.is_up(self) -> Bool { @stage is :afloat | :split }
+
+// It has been at the surface with a split seam for two seconds, or will have after this step.
+pub spec fn Dumpling.has_warned(self, step: Step) -> Bool {
+  @stage == :split and @time_in_stage + step >= 2000
+}
+
+pub fn Dumpling.cook(edit self, step: Step, heat: Heat) {
+  claim if @stage == :burst { old @stage == :burst or (old self).has_warned(step) }
+
+  // The clock that has_warned reads is honest. It starts at zero, and runs no faster than the game.
+  claim @time_in_stage == if @stage == old @stage { old @time_in_stage + step } else { 0 }
+
+  // It keeps its number while it's up, and comes back with one more star.
+  claim if old @is_up() and @stage == :under {
+    @stars == old @stars + 1
+  } else {
+    @morsel() == old @morsel()
+  }
+
+  @time_in_stage += step
+  is_last_rise = @stars == @rolls.size
+  match @stage {
+    :under if @time_in_stage >= heat.time_under => @stage = :afloat
+    :afloat if is_last_rise and @time_in_stage >= heat.time_afloat / 3 => @stage = :split
+    :afloat if @time_in_stage >= heat.time_afloat => {
+      @stage = :under
+      @stars += 1
+    }
+    :split if @time_in_stage >= heat.time_split => @stage = :burst
+    else => return
+  }
+
+  @time_in_stage = 0
+}
