@@ -1,0 +1,101 @@
+// The dumplings in the pot. One can leave in only two ways: by bursting, or in the ladle.
+import ./combinations { Morsel }
+import ./currents { Drifter }
+import ./dumpling { Dumpling, Heat, Step }
+import ./vector { Vector, polar }
+
+// A dumpling is beneath the ladle if its middle is inside the rim.
+pub const ladle_radius = 80.0
+
+pub data Floater { id: Int, dumpling: Dumpling, position: Vector, is_highlighted: Bool = false }
+
+pub type Pot { pub readonly floaters: List<Floater> = [], added: Int = 0, seconds: F64 = 0.0 }
+  claim every floater in @floaters { floater.dumpling.stage != :burst }
+
+pub fn Pot.new() -> Pot { Pot {} }
+
+pub fn Pot.add(edit self, take dumpling: Dumpling) {
+  require dumpling.stage == :under
+
+  // Each goes in at a golden angle from the last, which spreads them evenly.
+  position = polar(90.0 + 50.0 * F64(@added % 4), 2.4 * F64(@added))
+  @floaters.push(Floater { id: @added, dumpling, position })
+  @added += 1
+}
+
+// Cooks everything for one step, and takes out and returns whatever burst.
+pub fn Pot.cook(edit self, step: Step, heat: Heat) -> List<Floater> {
+  claim every burst in result {
+    any before in old @floaters { before.id == burst.id and before.dumpling.has_warned(step) }
+  }
+
+  // Nothing else goes missing.
+  claim every before in old @floaters {
+    before.dumpling.has_warned(step) or any after in @floaters { after.id == before.id }
+  }
+
+  claim @floaters.size + result.size == old @floaters.size
+
+  cooked = @floaters.map(floater => floater.cooked(step, heat))
+  proof filters_add_up(cooked)
+  @floaters = cooked.filter(floater => floater.dumpling.stage != :burst)
+  cooked.filter(floater => floater.dumpling.stage == :burst)
+}
+
+fn Floater.cooked(take self, step: Step, heat: Heat) -> Floater {
+  @dumpling.cook(step, heat)
+  self
+}
+
+pub fn Pot.stir(edit self, step: Step) {
+  seconds = F64(step) / 1000.0
+  @seconds += seconds
+  drifters = @floaters.map(floater => floater.drifter())
+  for i, drifter in drifters {
+    @floaters[i].position = currents.drifted(drifter, drifters, @seconds, seconds)
+  }
+}
+
+// Each dive leads to another eddy, by a stride that differs between neighbors.
+fn Floater.drifter(self) -> Drifter {
+  eddy = @id + (@dumpling.stars - 1) * (1 + @id % 4)
+  Drifter { position: @position, is_up: @dumpling.is_up(), eddy }
+}
+
+fn Floater.is_beneath(self, ladle: Vector?) -> Bool {
+  ladle is some(middle) and @dumpling.is_up() and @position.distance_to(middle) <= ladle_radius
+}
+
+pub fn Pot.highlight(edit self, ladle: Vector?) {
+  claim every floater in @floaters { floater.is_highlighted == floater.is_beneath(ladle) }
+
+  for edit floater in @floaters { floater.is_highlighted = floater.is_beneath(ladle) }
+}
+
+pub fn Pot.highlighted(self) -> List<Morsel> {
+  @floaters.filter(floater => floater.is_highlighted).map(floater => floater.dumpling.morsel())
+}
+
+// This isn't told where the ladle is. It goes by the same marks as the picture does, so a pointer
+// that has moved since the last frame can't change what's taken.
+pub fn Pot.scoop(edit self) -> List<Morsel> {
+  claim result == old @highlighted()
+  claim identical(@floaters, (old @floaters).filter(floater => not floater.is_highlighted))
+  claim @floaters.size + result.size == old @floaters.size
+
+  proof filters_add_up(@floaters)
+  taken = @highlighted()
+  @floaters.retain(floater => not floater.is_highlighted)
+  taken
+}
+
+proof fn filters_add_up(all: [Floater]) {
+  claim all.size
+    == all.filter(floater => floater.is_highlighted).size
+      + all.filter(floater => not floater.is_highlighted).size
+  claim all.size
+    == all.filter(floater => floater.dumpling.stage == :burst).size
+      + all.filter(floater => floater.dumpling.stage != :burst).size
+
+  if all.size > 0 { filters_add_up(all[..all.size - 1]) }
+}

@@ -1,0 +1,57 @@
+import random
+import ./combinations { Face }
+import ./vector { xy }
+
+fn surfaced(face: Face, position: Vector) -> Floater {
+  var dumpling = Dumpling([face, 1, 1])
+  while not dumpling.is_up() { dumpling.cook(50, :boil) }
+  Floater { id: face, dumpling, position }
+}
+
+fn faces(morsels: [Morsel]) -> List<Int> { morsels.map(morsel => morsel.face) }
+
+test "the ladle takes all that's afloat inside its rim, and nothing that's under or outside" {
+  sunken = Floater { id: 4, dumpling: Dumpling([4, 4, 4]), position: xy(100.0, 0.0) }
+  var pot = Pot {
+    floaters: [
+      surfaced(1, xy(20.0, 0.0)),
+      surfaced(2, xy(100.0, 81.0)),
+      surfaced(3, xy(150.0, -50.0)),
+      sunken,
+    ],
+  }
+
+  pot.highlight(xy(100.0, 0.0))
+  expect faces(pot.scoop()) == [1, 3]
+  expect pot.floaters.map(floater => floater.id) == [2, 4]
+  expect pot.scoop() == []
+}
+
+test "the highlight leaves with the ladle" {
+  var pot = Pot { floaters: [surfaced(1, xy(0.0, 0.0)), surfaced(2, xy(200.0, 0.0))] }
+  pot.highlight(xy(0.0, 0.0))
+  pot.highlight(xy(200.0, 0.0))
+  expect faces(pot.highlighted()) == [2]
+  pot.highlight(none)
+  expect pot.scoop() == []
+}
+
+test "dumplings stay in a crowded pot, and a split one is never covered by another" {
+  var rng = random.new(each(0..4)), pot = Pot(), burst = 0
+  heat = each(Heat.simmer, Heat.furious)
+  for _ in 0..22 { pot.add(Dumpling.rolled(edit rng)) }
+  while not pot.floaters.is_empty() {
+    burst += pot.cook(50, heat).size
+    pot.stir(50)
+    for floater in pot.floaters {
+      expect floater.position.length() + currents.dumpling_radius <= currents.pot_radius
+      if floater.dumpling.stage != :split { continue }
+      others = pot.floaters.filter(other => other.id != floater.id and other.dumpling.is_up())
+      expect others.all(
+        other => other.position.distance_to(floater.position) > currents.dumpling_radius
+      )
+    }
+  }
+
+  expect burst == 22
+}
