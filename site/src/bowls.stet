@@ -1,0 +1,69 @@
+// The three guests' bowls, and the full ones that have been served.
+import ./combinations { Family, Morsel }
+import ./division { Combination, bowl_size }
+
+pub table Guest | label: Str | favorite: Family {
+  panda         | "Panda"    | :matches
+  fox           | "Fox"      | :runs
+  frog          | "Frog"     | :totals
+}
+
+pub type Serving {
+  pub readonly guest: Guest,
+  pub readonly morsels: List<Morsel>,
+  pub readonly combinations: List<Combination>,
+}
+  claim @morsels.size == 6
+  claim division.is_best_division(@combinations, @morsels, @guest.favorite)
+
+pub fn Serving.new(guest: Guest, take morsels: List<Morsel>) -> Serving {
+  require morsels.size == bowl_size
+
+  combinations = division.best_division(morsels, guest.favorite)
+  Serving { guest, morsels, combinations }
+}
+
+pub fn Serving.points(self) -> Int { division.score(@combinations) }
+
+pub type Bowls {
+  waiting: [List<Morsel>; 3] = [[], [], []],
+  pub readonly served: List<Serving> = [],
+}
+  // A full bowl is never left unscored.
+  claim every bowl in @waiting { bowl.size < 6 }
+
+pub fn Bowls.new() -> Bowls { Bowls {} }
+
+pub fn Bowls.of(self, guest: Guest) -> [Morsel] { @waiting[Int(guest)] }
+
+pub fn Bowls.points(self) -> Int { @served.sum(serving => serving.points()) }
+
+pub fn Bowls.unserved_count(self) -> Int { @of(:panda).size + @of(:fox).size + @of(:frog).size }
+
+pub spec fn Bowls.dumpling_count(self) -> Int { @unserved_count() + 6 * @served.size }
+
+// A bowl is served as soon as it's full, and what doesn't fit starts the guest's next one.
+pub fn Bowls.pour(edit self, guest: Guest, morsels: [Morsel]) {
+  claim @dumpling_count() == old @dumpling_count() + morsels.size
+
+  for poured, morsel in morsels {
+    invariant @dumpling_count() == old @dumpling_count() + poured
+
+    @add(guest, morsel)
+  }
+}
+
+fn Bowls.add(edit self, guest: Guest, morsel: Morsel) {
+  claim @dumpling_count() == old @dumpling_count() + 1
+
+  edit bowl = @waiting[Int(guest)]
+  bowl.push(morsel)
+  if bowl.size == bowl_size { @served.push(Serving(guest, replace(edit bowl, []))) }
+}
+
+// What pouring these would score, or none if it wouldn't fill the bowl.
+pub fn Bowls.points_for(self, guest: Guest, morsels: [Morsel]) -> Int? {
+  var trial = Bowls { waiting: @waiting }
+  trial.pour(guest, morsels)
+  if trial.served.is_empty() { none } else { trial.points() }
+}
