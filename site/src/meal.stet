@@ -1,0 +1,78 @@
+// One game. Dumplings go from the tray to the pot, and from there to the ladle and a bowl, unless
+// they burst. It's over when none is left to cook or to pour.
+import random
+import ./bowls { Bowls, Guest }
+import ./combinations { Morsel }
+import ./dumpling { Dumpling, Heat, Step }
+import ./pot { Floater, Pot }
+import ./vector { Vector }
+
+pub const meal_size = 96
+
+// The cook hurries while the pot has fewer than this, and stops when it's crowded.
+const sparse_pot = 12
+const crowded_pot = 20
+
+pub type Meal {
+  pub readonly heat: Heat,
+  tray: List<Dumpling>,
+  pub readonly pot: Pot = Pot(),
+  pub readonly ladle: List<Morsel> = [],
+  pub readonly bowls: Bowls = Bowls(),
+  pub readonly burst_skins: Int = 0,
+  time_since_drop: Int = 0,
+}
+  // No dumpling is ever lost, or counted twice.
+  claim @tray.size + @pot.floaters.size + @ladle.size + @bowls.dumpling_count() + @burst_skins == 96
+  claim every dumpling in @tray { dumpling.stage == :under }
+
+// The same seed gives the same dumplings, with the same rolls.
+pub fn Meal.new(seed: Int, heat: Heat) -> Meal {
+  var rng = random.new(seed)
+  Meal { heat, tray: List.filled_by(meal_size, _ => Dumpling.rolled(edit rng)) }
+}
+
+pub fn Meal.left_to_cook(self) -> Int { @tray.size + @pot.floaters.size }
+
+pub fn Meal.is_over(self) -> Bool { @left_to_cook() == 0 and @ladle.is_empty() }
+
+// Moves on by one frame, with the ladle held over `aim`. It returns the dumplings that burst.
+pub fn Meal.advance(edit self, step: Step, aim: Vector?) -> List<Floater> {
+  claim @burst_skins == old @burst_skins + result.size
+  claim every burst in result {
+    any before in old @pot.floaters { before.id == burst.id and before.dumpling.has_warned(step) }
+  }
+
+  // Whatever has been scooped is safe from the heat.
+  claim identical(@ladle, old @ladle) and identical(@bowls, old @bowls)
+
+  burst = @pot.cook(step, @heat)
+  @burst_skins += burst.size
+  @top_up(step)
+  @pot.stir(step)
+  @pot.highlight(if @ladle.is_empty() { aim } else { none })
+  burst
+}
+
+fn Meal.top_up(edit self, step: Step) {
+  @time_since_drop += step
+  gap = if @pot.floaters.size < sparse_pot { @heat.time_afloat / 30 } else { @heat.time_afloat / 4 }
+  if @time_since_drop < gap or @pot.floaters.size >= crowded_pot { return }
+  dumpling = @tray.pop() else return
+  @pot.add(dumpling)
+  @time_since_drop = 0
+}
+
+pub fn Meal.scoop(edit self) {
+  claim @ladle == old @ladle + old @pot.highlighted()
+  claim identical(@pot.floaters, (old @pot.floaters).filter(floater => not floater.is_highlighted))
+
+  @ladle.append(@pot.scoop())
+}
+
+pub fn Meal.tip(edit self, guest: Guest) {
+  claim @ladle.is_empty()
+
+  @bowls.pour(guest, @ladle)
+  @ladle.clear()
+}
