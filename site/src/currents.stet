@@ -27,7 +27,7 @@ pub fn drifted(drifter: Drifter, all: [Drifter], time: F64, seconds: F64) -> Vec
   to_eddy = eddy_position(drifter.eddy, time) - here
 
   // The surface is slow enough to aim at, and the real mixing goes on below it.
-  pull = if drifter.is_up { (to_eddy * 0.4).at_most(22.0) } else { (to_eddy * 2.5).at_most(230.0) }
+  pull = if drifter.is_up { (to_eddy * 0.4).at_most(22.0) } else { (to_eddy * 4.0).at_most(420.0) }
   swirl = xy(-here.y, here.x) * swirl_speed
   velocity = pull + swirl + jostle(drifter, all)
   (here + velocity * seconds).at_most(pot_radius - dumpling_radius - 6.0)
