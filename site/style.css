@@ -45,8 +45,15 @@ main {
 }
 
 canvas {
-  display: block;
+  position: absolute;
   width: 100%;
   height: 100%;
   touch-action: none;
+}
+
+.hint {
+  margin: 0;
+  place-self: center;
+  font-size: clamp(0.9rem, 2.4vw, 1.15rem);
+  text-align: center;
 }

@@ -1,9 +1,10 @@
 // Where things are on the stage, in units that the canvas scales to fit the window.
+import ./bowls { Guest }
 import ./vector { Vector, xy }
 
-pub table Layout | width: F64 | height: F64 {
-  landscape      | 1280.0     | 720.0
-  portrait       | 720.0      | 1270.0
+pub table Layout | width: F64 | height: F64 | seat_width: F64 | seat_height: F64 {
+  landscape      | 1280.0     | 720.0       | 400.0           | 228.0
+  portrait       | 720.0      | 1270.0      | 230.0           | 408.0
 }
 
 pub fn Layout.for_window(width: Int, height: Int) -> Layout {
@@ -11,6 +12,31 @@ pub fn Layout.for_window(width: Int, height: Int) -> Layout {
 }
 
 pub table Layout.pot(self) -> Vector {
-  :landscape => xy(355.0, 356.0)
-  :portrait  => xy(360.0, 342.0)
+  :landscape => xy(350.0, 360.0)
+  :portrait  => xy(360.0, 344.0)
+}
+
+// The top left corner of a guest's placemat.
+pub table Layout.seat(self, guest: Guest) -> Vector {
+  :landscape | _ => xy(868.0, 8.0 + 238.0 * F64(Int(guest)))
+  :portrait  | _ => xy(7.0 + 238.0 * F64(Int(guest)), 860.0)
+}
+
+pub fn Layout.bowl(self, guest: Guest) -> Vector { @seat(guest) + xy(115.0, 114.0) }
+
+pub table Layout.head(self, guest: Guest) -> Vector {
+  :landscape | _ => @seat(guest) + xy(312.0, 76.0)
+  :portrait  | _ => @seat(guest) + xy(115.0, 278.0)
+}
+
+// The ladle waits between the pot and a bowl, where its load hides nothing.
+pub table Layout.ladle_rest(self, guest: Guest) -> Vector {
+  :landscape | _ => xy(778.0, @bowl(guest).y)
+  :portrait  | _ => xy(@bowl(guest).x, 770.0)
+}
+
+// The handle lies along that gap.
+pub table Layout.handle_angle(self) -> F64 {
+  :landscape => 1.35
+  :portrait  => 0.15
 }

@@ -27,6 +27,15 @@ test "the ladle takes all that's afloat inside its rim, and nothing that's under
   expect pot.scoop() == []
 }
 
+// A page test can't try this, since its tab draws a frame after every move of the pointer.
+test "what's taken is what was highlighted, even if things have moved since" {
+  var pot = Pot { floaters: [surfaced(1, xy(0.0, 0.0)), surfaced(2, xy(200.0, 0.0))] }
+  pot.highlight(xy(0.0, 0.0))
+  pot.floaters[0].position = xy(200.0, 0.0)
+  pot.floaters[1].position = xy(0.0, 0.0)
+  expect faces(pot.scoop()) == [1]
+}
+
 test "the highlight leaves with the ladle" {
   var pot = Pot { floaters: [surfaced(1, xy(0.0, 0.0)), surfaced(2, xy(200.0, 0.0))] }
   pot.highlight(xy(0.0, 0.0))

@@ -2,16 +2,32 @@
 import browser
 import ./dumpling { longest_step }
 import ./game
-import ./paint/scene
+import ./hand
+import ./paint/scene { Scene }
 
 pub view Stage() {
   <div class="stage">
+    <canvas key={game.layout} aria-hidden="true" on.mount={keep_backdrop(element)}></canvas>
     <canvas
+      id="play"
       role="img"
       aria-label="A pot of boiling dumplings"
       on.mount={await run(element)}
+      on.pointerdown={hand.press(event)}
+      on.pointermove={hand.move(event)}
+      on.pointerup={hand.release(event)}
+      on.pointercancel={hand.cancel(event)}
+      on.pointerleave={hand.leave()}
     ></canvas>
   </div>
+}
+
+fn keep_backdrop(canvas: HTMLCanvasElement) {
+  pen = canvas.get_context("2d") else return
+  ResizeObserver(_ => {
+    match_screen(canvas)
+    scene.paint_backdrop(pen, game.layout)
+  }).observe(canvas)
 }
 
 // Every step is painted before anything else can happen, so the game is never ahead of its picture.
@@ -20,10 +36,19 @@ fn run(canvas: HTMLCanvasElement) {
   var last_frame = (await Window.next_frame()).round()
   loop {
     now = (await Window.next_frame()).round()
-    game.advance((now - last_frame).to_int_clamped(0, longest_step))
+    step = (now - last_frame).to_int_clamped(0, longest_step)
     last_frame = now
+    hand.advance(step)
+    game.advance(step, hand.aim)
     match_screen(canvas)
-    scene.paint(pen, game.layout, game.meal, now / 1000.0)
+    frame = Scene {
+      layout: game.layout,
+      time: game.time,
+      ladle_at: hand.ladle_at,
+      is_dipped: hand.is_dipped,
+    }
+
+    frame.paint(pen, game.meal)
   }
 }
 

@@ -2,7 +2,7 @@
 import browser
 import math { pi, tau }
 import ../combinations { Face, Morsel, Stars }
-import ../dumpling { Heat }
+import ../dumpling { Heat, Stage }
 import ../pot { Floater }
 import ../vector { Vector, xy }
 import ./brush { Pen, arc, disc, line, origin, oval, place, ring }
@@ -93,7 +93,7 @@ fn seam_edge(index: Int, height: F64) -> Vector {
 
 fn paint_stars(pen: Pen, stars: Stars) {
   reach = 5.5 * F64(stars - 1)
-  line(pen, xy(-reach, 29.0), xy(reach, 29.0), "#43230f", 14.0)
+  line(pen, xy(-reach - 1.0, 29.0), xy(reach + 1.0, 29.0), "#43230f", 14.0)
   for i in 0..stars {
     brush.star(pen, xy(11.0 * F64(i) - reach, 29.3), 5.6, "#ffd84a")
   }
@@ -160,4 +160,11 @@ fn paint_afloat(pen: Pen, morsel: Morsel, age: F64, left: F64, rock: F64) {
 fn paint_fuse(pen: Pen, share_left: F64) {
   ring(pen, origin, 43.0, "#4a0508", 8.0)
   arc(pen, origin, 43.0, (-pi / 2.0, tau * share_left - pi / 2.0), "#ff5147", 5.0)
+}
+
+// A split dumpling's highlight is wider, to show outside its fuse.
+pub fn paint_highlight(pen: Pen, at: Vector, stage: Stage) {
+  radius = if stage == :split { 53.0 } else { 46.0 }
+  disc(pen, at, radius + 5.0, "#5ff2d044")
+  disc(pen, at, radius, "#5ff2d0")
 }

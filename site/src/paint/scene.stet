@@ -3,30 +3,60 @@ import browser
 import ../dumpling { Stage }
 import ../layout { Layout }
 import ../meal { Meal }
+import ../vector { Vector }
 import ./brush { Pen, place }
 import ./dumplings
+import ./ladle
 import ./stove
 
-pub fn paint(pen: Pen, layout: Layout, meal: Meal, time: F64) {
+// All that a frame shows, apart from the meal. The time is in seconds.
+pub data Scene { layout: Layout, time: F64, ladle_at: Vector, is_dipped: Bool }
+
+// The pot is large and never changes, so it has a canvas of its own, behind the other.
+pub fn paint_backdrop(pen: Pen, layout: Layout) {
   prepare(pen, layout)
-  place(pen, layout.pot(), () => {
-    stove.paint_pot(pen, time)
-    for stage in [Stage.under, :afloat, :split] { paint_floaters(pen, meal, stage, time) }
+  place(pen, layout.pot(), () => stove.paint_pot(pen))
+}
+
+pub fn Scene.paint(self, pen: Pen, meal: Meal) {
+  prepare(pen, @layout)
+  place(pen, @layout.pot(), () => stove.paint_boiling(pen, @time))
+  @paint_floaters(pen, meal, :under)
+  place(pen, @ladle_at, () => ladle.paint_mesh(pen, @is_dipped))
+  @paint_highlights(pen, meal)
+  @paint_floaters(pen, meal, :afloat)
+  place(pen, @ladle_at, () => {
+    ladle.paint_rim_and_handle(pen, @layout.handle_angle(), @is_dipped)
+    ladle.paint_load(pen, meal.ladle)
   })
+
+  // These come last, so that nothing can hide a split seam.
+  @paint_floaters(pen, meal, :split)
 }
 
 fn prepare(pen: Pen, layout: Layout) {
   scale = F64(pen.canvas.width) / layout.width
-  pen.set_transform(scale, 0, 0, scale, 0, 0)
-  pen.clear_rect(0, 0, layout.width, layout.height + 2.0)
+  pen.reset_transform()
+  pen.clear_rect(0, 0, pen.canvas.width, pen.canvas.height)
+  pen.scale(scale, scale)
   pen.line_cap = :round
   pen.line_join = :round
   pen.text_align = :center
   pen.font = "900 36px ui-rounded, 'Arial Rounded MT Bold', system-ui, sans-serif"
 }
 
-fn paint_floaters(pen: Pen, meal: Meal, stage: Stage, time: F64) {
+fn Scene.paint_floaters(self, pen: Pen, meal: Meal, stage: Stage) {
+  place(pen, @layout.pot(), () => {
+    for floater in meal.pot.floaters {
+      if floater.dumpling.stage == stage { dumplings.paint_floater(pen, floater, meal.heat, @time) }
+    }
+  })
+}
+
+fn Scene.paint_highlights(self, pen: Pen, meal: Meal) {
   for floater in meal.pot.floaters {
-    if floater.dumpling.stage == stage { dumplings.paint_floater(pen, floater, meal.heat, time) }
+    if floater.is_highlighted {
+      dumplings.paint_highlight(pen, @layout.pot() + floater.position, floater.dumpling.stage)
+    }
   }
 }

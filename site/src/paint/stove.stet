@@ -5,29 +5,22 @@ import ../currents { pot_radius, swirl_speed }
 import ../vector { polar, xy }
 import ./brush { Pen, arc, disc, fraction, origin, oval, place, ring, scatter, shaded_disc }
 
-pub fn paint_pot(pen: Pen, time: F64) {
-  paint_flames(pen, time)
+pub fn paint_pot(pen: Pen) {
+  shaded_disc(pen, pot_radius + 44.0, "#ff8a2bee", "#ff5a1b00", from: 0.92)
   for turn in [-pi / 4.0, 3.0 * pi / 4.0] {
     place(pen, origin, () => paint_handle(pen), turn: turn)
   }
 
   paint_rim(pen)
   shaded_disc(pen, pot_radius, "#b9661f", "#642a10", from: 0.25)
+  ring(pen, origin, pot_radius - 4.0, "#f3b66638", 8.0)
+}
+
+pub fn paint_boiling(pen: Pen, time: F64) {
   paint_swirls(pen, time)
   for i in 0..54 { paint_garnish(pen, i, time) }
   for i in 0..34 { paint_bubble(pen, i, time) }
-  for i in 0..5 { paint_steam(pen, i, time) }
-}
-
-fn paint_flames(pen: Pen, time: F64) {
-  shaded_disc(pen, pot_radius + 42.0, "#ff7a2bcc", "#ff7a2b00", from: 0.92)
-  for i in 0..72 {
-    angle = F64(i) * tau / 72.0
-    flicker = (time * (7.0 + 5.0 * scatter(i, 1.0)) + F64(i)).sin()
-    base = pot_radius + 20.0
-    tip = polar(base + 16.0 + 4.0 * flicker, angle + 0.012 * flicker)
-    brush.polygon(pen, [polar(base, angle - 0.03), tip, polar(base, angle + 0.03)], "#ffc247")
-  }
+  for i in 0..3 { paint_steam(pen, i, time) }
 }
 
 fn paint_handle(pen: Pen) {
@@ -45,7 +38,6 @@ fn paint_rim(pen: Pen) {
 }
 
 fn paint_swirls(pen: Pen, time: F64) {
-  ring(pen, origin, pot_radius - 4.0, "#f3b66638", 8.0)
   for i in 0..12 {
     start = tau * scatter(i, 2.0) + time * swirl_speed * (1.5 + scatter(i, 3.0))
     arc(pen, origin, 45.0 + 21.0 * F64(i), (start, start + 1.1), "#ffd48a14", 7.0)
@@ -76,7 +68,7 @@ fn paint_bubble(pen: Pen, index: Int, time: F64) {
 }
 
 fn paint_steam(pen: Pen, index: Int, time: F64) {
-  age = fraction(time * 0.11 + F64(index) / 5.0)
+  age = fraction(time * 0.11 + F64(index) / 3.0)
   at = xy(320.0 * scatter(index, 10.0) - 160.0 + 30.0 * (age * 5.0).sin(), 150.0 - 300.0 * age)
   place(pen, at, scale: 0.7 + 0.6 * age, opacity: (age * pi).sin(), () => {
     shaded_disc(pen, 130.0, "#fff4e028", "#fff4e000")

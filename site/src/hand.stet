@@ -1,0 +1,69 @@
+// The hand that holds the ladle, whether it's a mouse or a finger.
+import ./currents { pot_radius }
+import ./dumpling { Step }
+import ./game
+import ./vector { Vector, xy }
+
+// What's pressing the ladle into the broth. Only the same thing can release it.
+type Grip = loose | pointer(id: Int)
+
+var grip = Grip.loose
+
+// This is measured from the middle of the pot.
+var pointing_at: Vector? = none
+
+// Where the ladle is drawn on the stage.
+pub var ladle_at = game.layout.ladle_rest(:fox)
+
+// Where the ladle is held over the pot, or none if it's at rest.
+pub live aim = if game.phase == :playing and game.meal.ladle.is_empty() {
+  over_pot(@pointing_at)
+} else {
+  none
+}
+
+pub live is_dipped = @grip != :loose and @aim is not none
+
+fn over_pot(point: Vector?) -> Vector? {
+  if (try point).length() <= pot_radius + 60.0 { point } else { none }
+}
+
+fn on_stage(event: PointerEvent) -> Vector {
+  xy(event.x, event.y) * (game.layout.width / event.width)
+}
+
+pub fn press(event: PointerEvent) {
+  if event.button != 0 or @grip != :loose { return }
+  @grip = :pointer(event.id)
+  move(event)
+}
+
+pub fn move(event: PointerEvent) {
+  if @grip == :loose or @grip == :pointer(event.id) {
+    @pointing_at = on_stage(event) - game.layout.pot()
+  }
+}
+
+pub fn release(event: PointerEvent) {
+  if @grip != :pointer(event.id) { return }
+  @grip = :loose
+  game.scoop()
+}
+
+// The browser took the gesture away, so nothing is scooped.
+pub fn cancel(event: PointerEvent) {
+  if @grip == :pointer(event.id) { @grip = :loose }
+}
+
+// A finger leaves as soon as it's lifted.
+pub fn leave() {
+  if @grip == :loose { @pointing_at = none }
+}
+
+// Over the pot the ladle never lags, since it has to agree with the highlight.
+pub fn advance(step: Step) {
+  @ladle_at = match @aim {
+    some(point) => game.layout.pot() + point
+    none => @ladle_at.toward(game.layout.ladle_rest(:fox), 1.0 - (F64(step) / -60.0).exp())
+  }
+}

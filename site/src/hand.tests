@@ -1,0 +1,77 @@
+// Four seconds into this pot, a 3 and two 6s are in the middle, and a 2 and a 5 at the lower right.
+import test_tabs { css }
+import ./layout { Layout }
+import ./player { sit_down }
+
+with test_tabs
+
+const middle = xy(0.0, 0.0)
+const lower_right = xy(160.0, 110.0)
+
+test "the ladle takes the dumplings that are highlighted on the canvas" {
+  set_time_limit(3m)
+  var player = sit_down(layout: each(Layout.landscape, Layout.portrait))
+  player.boil(80)
+  expect player.glowing() == []
+  player.point_at(middle)
+  player.boil(1)
+  expect player.hint() == "Press and let go to scoop 3, 6, 6"
+  expect player.glowing() == [3, 6, 6]
+  player.tab.pointer_down()
+  player.point_at(lower_right)
+  player.boil(1)
+  expect player.hint() == "Let go to scoop 2, 5"
+  expect player.glowing() == [2, 5]
+  player.tab.pointer_up()
+  expect player.hint() == "Choose a bowl for 2, 5"
+}
+
+test "a loaded ladle takes no more" {
+  set_time_limit(3m)
+  var player = sit_down()
+  player.boil(80)
+  player.scoop_at(middle)
+  player.scoop_at(lower_right)
+  expect player.hint() == "Choose a bowl for 3, 6, 6"
+}
+
+test "letting go outside the pot takes nothing, and nor does the other button" {
+  set_time_limit(3m)
+  var player = sit_down()
+  player.point_at(middle)
+  player.boil(80)
+  player.tab.right_click(css("#play"))
+  player.point_at(middle)
+  player.tab.pointer_down()
+  player.point_at(xy(420.0, 0.0))
+  player.boil(1)
+  player.tab.pointer_up()
+  expect player.hint() == "Move the ladle over some dumplings"
+}
+
+test "an interrupted touch takes nothing, and the next one works" {
+  set_time_limit(3m)
+  var player = sit_down(layout: :portrait)
+  player.touch(middle)
+  player.boil(80)
+  player.tab.cancel_touch()
+  player.boil(1)
+  expect player.hint() == "Move the ladle over some dumplings"
+  player.touch(lower_right)
+  player.boil(1)
+  player.tab.finger_up()
+  expect player.hint() == "Choose a bowl for 2, 5"
+}
+
+test "a second finger neither moves the ladle nor releases it" {
+  set_time_limit(3m)
+  var player = sit_down(layout: :portrait)
+  player.touch(middle)
+  player.touch(lower_right, finger: 2)
+  player.boil(80)
+  player.tab.finger_up(finger: 2)
+  player.boil(1)
+  expect player.hint() == "Let go to scoop 3, 6, 6"
+  player.tab.finger_up()
+  expect player.hint() == "Choose a bowl for 3, 6, 6"
+}

@@ -1,0 +1,61 @@
+// Plays the page while keeping a twin of its meal, which tells a test where the dumplings are.
+import math { tau }
+import test_tabs { BrowserTab, TestColor, css, open_tab, wait }
+import ./layout { Layout }
+import ./meal { Meal }
+import ./vector { Vector, polar }
+
+pub data Player { tab: BrowserTab, twin: Meal, layout: Layout, scale: F64 }
+
+pub fn sit_down(layout: Layout = :landscape) -> Player {
+  tab = open_tab("/?pot=7")
+  if layout == :portrait { tab.resize(390, 800) }
+  tab.set_frame_rate(20)
+  wait(100ms)
+  tab.click("Start cooking")
+  scale = tab.bounding_box(css("#play")).width / layout.width
+  Player { tab, twin: Meal(7, :boil), layout, scale }
+}
+
+pub fn Player.boil(edit self, frames: Int) {
+  wait(50ms * frames)
+  for _ in 0..frames { _ = @twin.advance(50, none) }
+}
+
+// The canvas's pixel for a point in the pot.
+pub fn Player.pixel(self, point: Vector) -> Vector { (@layout.pot() + point) * @scale }
+
+pub fn Player.point_at(self, point: Vector) {
+  @tab.point_at(css("#play"), @pixel(point).x, @pixel(point).y)
+}
+
+pub fn Player.touch(self, point: Vector, finger: Int = 1) {
+  @tab.finger_down(css("#play"), @pixel(point).x, @pixel(point).y, finger: finger)
+}
+
+pub fn Player.color_at(self, point: Vector) -> TestColor {
+  @tab.color_at(css("#play"), @pixel(point).x, @pixel(point).y)
+}
+
+pub fn Player.hint(self) -> Text { @tab.texts(css(".hint")).join("") }
+
+// The numbers of the dumplings that have the highlight's color around them, on the canvas itself.
+pub fn Player.glowing(self) -> List<Int> {
+  sides = List.filled_by(12, i => polar(40.0, F64(i) * tau / 12.0))
+  @twin.pot.floaters
+    .filter(floater => sides.count(side => is_mint(@color_at(floater.position + side))) >= 4)
+    .map(floater => floater.dumpling.morsel().face)
+    .sorted()
+}
+
+// The highlight is darker where a dumpling's shadow falls on it.
+fn is_mint(color: TestColor) -> Bool { color.r < 110 and color.g > 160 and color.b > 135 }
+
+pub fn Player.scoop_at(edit self, point: Vector) {
+  @point_at(point)
+  @tab.pointer_down()
+  wait(50ms)
+  @tab.pointer_up()
+  _ = @twin.advance(50, point)
+  @twin.scoop()
+}
