@@ -50,10 +50,3 @@ canvas {
   height: 100%;
   touch-action: none;
 }
-
-.hint {
-  margin: 0;
-  place-self: center;
-  font-size: clamp(0.9rem, 2.4vw, 1.15rem);
-  text-align: center;
-}

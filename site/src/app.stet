@@ -3,22 +3,36 @@ import ./hand
 import ./stage { Stage }
 import ./words
 
+live points = game.meal.bowls.points()
+live left_to_cook = game.meal.left_to_cook()
+live burst_skins = game.meal.burst_skins
+live hint = describe_next_move()
+
 view Page() {
   <main class="dark {game.layout.name}">
     <header>
       <h1>"Dumpling Pot Dice"</h1>
       if game.phase == :welcome {
         <button on.click={game.start(game.choose_seed(), :boil)}>"Start cooking"</button>
+      } else {
+        <Scoreboard/>
       }
     </header>
     <div class="tabletop"><Stage/></div>
-    <p class="hint">
-      if game.phase == :playing { {hint()} }
-    </p>
+    <p class="hint">{@hint}</p>
   </main>
 }
 
-fn hint() -> Text {
+view Scoreboard() {
+  <dl class="scoreboard">
+    <div class="points"><dt>"Points"</dt><dd>{@points.with_commas()}</dd></div>
+    <div><dt>"Left"</dt><dd>{@left_to_cook}</dd></div>
+    <div><dt>"Burst"</dt><dd>{@burst_skins}</dd></div>
+  </dl>
+}
+
+fn describe_next_move() -> Text {
+  if game.phase != :playing { return "" }
   (held, beneath) = (game.meal.ladle, game.meal.pot.highlighted())
   if not held.is_empty() { return "Choose a bowl for {words.numbers(held)}" }
   if beneath.is_empty() { return "Move the ladle over some dumplings" }

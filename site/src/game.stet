@@ -1,5 +1,6 @@
 // The meal that's being played, and everything that can be done to it.
 import router
+import ./bowls { Guest }
 import ./dumpling { Heat, Step }
 import ./layout { Layout }
 import ./meal { Meal }
@@ -49,4 +50,8 @@ pub fn advance(step: Step, aim: Vector?) {
 
 pub fn scoop() {
   if @phase == :playing { @meal.scoop() }
+}
+
+pub fn tip(guest: Guest) {
+  if @phase == :playing { @meal.tip(guest) }
 }

@@ -1,4 +1,5 @@
 // The hand that holds the ladle, whether it's a mouse or a finger.
+import ./bowls { Guest }
 import ./currents { pot_radius }
 import ./dumpling { Step }
 import ./game
@@ -11,6 +12,9 @@ var grip = Grip.loose
 
 // This is measured from the middle of the pot.
 var pointing_at: Vector? = none
+
+// The ladle rests beside this guest's bowl.
+pub var offered_to = Guest.fox
 
 // Where the ladle is drawn on the stage.
 pub var ladle_at = game.layout.ladle_rest(:fox)
@@ -39,15 +43,20 @@ pub fn press(event: PointerEvent) {
 }
 
 pub fn move(event: PointerEvent) {
-  if @grip == :loose or @grip == :pointer(event.id) {
-    @pointing_at = on_stage(event) - game.layout.pot()
-  }
+  if @grip != :loose and @grip != :pointer(event.id) { return }
+  @pointing_at = on_stage(event) - game.layout.pot()
+  if game.layout.guest_at(on_stage(event)) is some(guest) { offer_to(guest) }
 }
 
+// An empty ladle scoops, and a loaded one is tipped if it has been dragged to a bowl.
 pub fn release(event: PointerEvent) {
   if @grip != :pointer(event.id) { return }
   @grip = :loose
-  game.scoop()
+  if game.meal.ladle.is_empty() {
+    game.scoop()
+  } else if game.layout.guest_at(on_stage(event)) is some(guest) {
+    tip(guest)
+  }
 }
 
 // The browser took the gesture away, so nothing is scooped.
@@ -60,10 +69,17 @@ pub fn leave() {
   if @grip == :loose { @pointing_at = none }
 }
 
+pub fn offer_to(guest: Guest) { @offered_to = guest }
+
+pub fn tip(guest: Guest) {
+  offer_to(guest)
+  game.tip(guest)
+}
+
 // Over the pot the ladle never lags, since it has to agree with the highlight.
 pub fn advance(step: Step) {
   @ladle_at = match @aim {
     some(point) => game.layout.pot() + point
-    none => @ladle_at.toward(game.layout.ladle_rest(:fox), 1.0 - (F64(step) / -60.0).exp())
+    none => @ladle_at.toward(game.layout.ladle_rest(@offered_to), 1.0 - (F64(step) / -60.0).exp())
   }
 }

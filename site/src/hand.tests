@@ -1,12 +1,8 @@
-// Four seconds into this pot, a 3 and two 6s are in the middle, and a 2 and a 5 at the lower right.
 import test_tabs { css }
 import ./layout { Layout }
-import ./player { sit_down }
+import ./player { lower_right, middle, sit_down }
 
 with test_tabs
-
-const middle = xy(0.0, 0.0)
-const lower_right = xy(160.0, 110.0)
 
 test "the ladle takes the dumplings that are highlighted on the canvas" {
   set_time_limit(3m)

@@ -7,8 +7,9 @@ pub table Layout | width: F64 | height: F64 | seat_width: F64 | seat_height: F64
   portrait       | 720.0      | 1270.0      | 230.0           | 408.0
 }
 
+// This agrees with the stylesheets' `orientation`, by which a square is a portrait.
 pub fn Layout.for_window(width: Int, height: Int) -> Layout {
-  if width >= height { :landscape } else { :portrait }
+  if width > height { :landscape } else { :portrait }
 }
 
 pub table Layout.pot(self) -> Vector {
@@ -20,6 +21,13 @@ pub table Layout.pot(self) -> Vector {
 pub table Layout.seat(self, guest: Guest) -> Vector {
   :landscape | _ => xy(868.0, 8.0 + 238.0 * F64(Int(guest)))
   :portrait  | _ => xy(7.0 + 238.0 * F64(Int(guest)), 860.0)
+}
+
+pub fn Layout.guest_at(self, point: Vector) -> Guest? {
+  Guest.all.first_where(guest => {
+    inside = point - @seat(guest)
+    0.0 <= inside.x <= @seat_width and 0.0 <= inside.y <= @seat_height
+  })
 }
 
 pub fn Layout.bowl(self, guest: Guest) -> Vector { @seat(guest) + xy(115.0, 114.0) }

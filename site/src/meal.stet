@@ -36,6 +36,11 @@ pub fn Meal.left_to_cook(self) -> Int { @tray.size + @pot.floaters.size }
 
 pub fn Meal.is_over(self) -> Bool { @left_to_cook() == 0 and @ladle.is_empty() }
 
+// What's in the ladle, or else what would be if it were released now.
+pub fn Meal.on_offer(self) -> List<Morsel> {
+  if @ladle.is_empty() { @pot.highlighted() } else { @ladle }
+}
+
 // Moves on by one frame, with the ladle held over `aim`. It returns the dumplings that burst.
 pub fn Meal.advance(edit self, step: Step, aim: Vector?) -> List<Floater> {
   claim @burst_skins == old @burst_skins + result.size

@@ -1,9 +1,15 @@
 // Plays the page while keeping a twin of its meal, which tells a test where the dumplings are.
 import math { tau }
 import test_tabs { BrowserTab, TestColor, css, open_tab, wait }
+import ./bowls { Guest }
 import ./layout { Layout }
 import ./meal { Meal }
-import ./vector { Vector, polar }
+import ./vector { Vector, polar, xy }
+
+// After 80 frames, these places have 6, 6, 3 and 5, 2 and 6, 5, 2, with one star each.
+pub const middle = xy(0.0, 0.0)
+pub const lower_right = xy(160.0, 110.0)
+pub const lower_left = xy(-90.0, 160.0)
 
 pub data Player { tab: BrowserTab, twin: Meal, layout: Layout, scale: F64 }
 
@@ -59,3 +65,11 @@ pub fn Player.scoop_at(edit self, point: Vector) {
   _ = @twin.advance(50, point)
   @twin.scoop()
 }
+
+pub fn Player.tip(edit self, guest: Guest) {
+  @tab.click(css("#{guest.name}"))
+  @twin.tip(guest)
+}
+
+// The points, the dumplings left and the burst skins.
+pub fn Player.scoreboard(self) -> List<Text> { @tab.texts(css(".scoreboard dd")) }

@@ -1,5 +1,7 @@
 // The canvas, and the loop that runs the game.
 import browser
+import ./bowls { Guest }
+import ./seats { Seat }
 import ./dumpling { longest_step }
 import ./game
 import ./hand
@@ -19,6 +21,9 @@ pub view Stage() {
       on.pointercancel={hand.cancel(event)}
       on.pointerleave={hand.leave()}
     ></canvas>
+    if game.phase != :welcome {
+      for guest in Guest.all { <Seat guest={guest}/> }
+    }
   </div>
 }
 
@@ -46,6 +51,7 @@ fn run(canvas: HTMLCanvasElement) {
       time: game.time,
       ladle_at: hand.ladle_at,
       is_dipped: hand.is_dipped,
+      offered_to: hand.offered_to,
     }
 
     frame.paint(pen, game.meal)

@@ -6,21 +6,26 @@ import ../meal { Meal }
 import ../vector { Vector }
 import ./brush { Pen, place }
 import ./dumplings
+import ../bowls { Guest }
+import ./guests { Mood }
+import ./tableware
 import ./ladle
 import ./stove
 
 // All that a frame shows, apart from the meal. The time is in seconds.
-pub data Scene { layout: Layout, time: F64, ladle_at: Vector, is_dipped: Bool }
+pub data Scene { layout: Layout, time: F64, ladle_at: Vector, is_dipped: Bool, offered_to: Guest }
 
-// The pot is large and never changes, so it has a canvas of its own, behind the other.
+// The pot and the placemats are large and never change, so they have a canvas of their own.
 pub fn paint_backdrop(pen: Pen, layout: Layout) {
   prepare(pen, layout)
   place(pen, layout.pot(), () => stove.paint_pot(pen))
+  for guest in Guest.all { tableware.paint_placemat(pen, layout, guest) }
 }
 
 pub fn Scene.paint(self, pen: Pen, meal: Meal) {
   prepare(pen, @layout)
   place(pen, @layout.pot(), () => stove.paint_boiling(pen, @time))
+  for guest in Guest.all { @paint_seat(pen, meal, guest) }
   @paint_floaters(pen, meal, :under)
   place(pen, @ladle_at, () => ladle.paint_mesh(pen, @is_dipped))
   @paint_highlights(pen, meal)
@@ -59,4 +64,23 @@ fn Scene.paint_highlights(self, pen: Pen, meal: Meal) {
       dumplings.paint_highlight(pen, @layout.pot() + floater.position, floater.dumpling.stage)
     }
   }
+}
+
+fn Scene.paint_seat(self, pen: Pen, meal: Meal, guest: Guest) {
+  bowl = meal.bowls.of(guest)
+  place(pen, @layout.bowl(guest), () => {
+    tableware.paint_bowl(pen, guest)
+    tableware.paint_contents(pen, bowl)
+    tableware.paint_prospects(pen, meal.on_offer(), bowl.size)
+  })
+
+  head = @layout.head(guest)
+  sway = 0.05 * (@time * 1.4 + 2.0 * F64(Int(guest))).sin()
+  place(pen, head, turn: sway, () => {
+    guests.paint_guest(pen, guest, @mood_of(guest, meal), @ladle_at - head, @time)
+  })
+}
+
+fn Scene.mood_of(self, guest: Guest, meal: Meal) -> Mood {
+  if guest == @offered_to and not meal.ladle.is_empty() { :hungry } else { :waiting }
 }

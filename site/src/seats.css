@@ -1,0 +1,57 @@
+.seat {
+  position: absolute;
+  left: calc(var(--left) * var(--unit));
+  top: calc(var(--top) * var(--unit));
+  width: calc(var(--width) * var(--unit));
+  height: calc(var(--height) * var(--unit));
+  border-radius: calc(18 * var(--unit));
+  background: none;
+  color: #43280f;
+  font-size: calc(20 * var(--unit));
+  line-height: 1.2;
+  cursor: default;
+  touch-action: manipulation;
+  transition: box-shadow 120ms;
+}
+
+.offered {
+  cursor: pointer;
+  box-shadow: 0 0 0 2px #5ff2d0aa;
+}
+
+.offered:hover { box-shadow: 0 0 0 4px #5ff2d0, 0 0 24px #5ff2d088 }
+
+.caption {
+  position: absolute;
+  inset: 56% 2% auto 57%;
+  display: grid;
+  justify-items: center;
+  gap: 0.2em;
+  text-align: center;
+}
+
+.outlook {
+  padding: 0.15em 0.5em;
+  border-radius: 0.8em;
+  font-size: 0.85em;
+}
+
+.offered .outlook { background: var(--cloth); color: var(--cream) }
+
+.sum {
+  position: absolute;
+  left: calc(115 * var(--unit));
+  top: calc(114 * var(--unit));
+  translate: -50% -50%;
+  display: grid;
+  color: #fffd;
+  line-height: 0.95;
+  text-align: center;
+}
+
+.sum small { color: inherit; font-size: 0.62em; line-height: inherit }
+
+@media (orientation: portrait) {
+  .seat { font-size: calc(25 * var(--unit)) }
+  .caption { inset: 80.5% 0 auto }
+}

@@ -1,0 +1,48 @@
+// A button lies over each guest's placemat, and holds the words that go with their bowl.
+import ./bowls { Guest }
+import ./combinations
+import ./division { bowl_size }
+import ./game
+import ./hand
+import ./words
+
+// The meal changes in every frame, but these seldom do, so the bowls aren't scored over and over.
+live all_bowls = game.meal.bowls
+live on_offer = game.meal.on_offer()
+
+pub view Seat(guest: Guest) {
+  live corner = game.layout.seat(guest)
+  live is_offered = not game.meal.ladle.is_empty()
+  live outlook = describe_outlook(guest)
+  live contents = words.numbers(@all_bowls.of(guest))
+  live total = combinations.total(@all_bowls.of(guest))
+
+  <button
+    id={guest.name}
+    class="plain seat"
+    class.offered={@is_offered}
+    style.--left={@corner.x}
+    style.--top={@corner.y}
+    style.--width={game.layout.seat_width}
+    style.--height={game.layout.seat_height}
+    on.pointerenter={hand.offer_to(guest)}
+    on.click={hand.tip(guest)}
+  >
+    <span class="caption">
+      <span class="sr-only">
+        "{guest.label} has {if @contents.is_empty() { "nothing" } else { @contents }}."
+      </span>
+      <b>"{words.family_name(guest.favorite)} ×2"</b>
+      <span class="outlook">{@outlook}</span>
+    </span>
+    if @total > 0 { <span class="sum"><small>"total "</small>{@total}</span> }
+  </button>
+}
+
+// How full the bowl is, or what tipping the ladle into it would do.
+fn describe_outlook(guest: Guest) -> Text {
+  count = @all_bowls.of(guest).size + @on_offer.size
+  if @on_offer.is_empty() { return "{count} of {bowl_size}" }
+  points = @all_bowls.points_for(guest, @on_offer) else return "Makes {count} of {bowl_size}"
+  "Scores {points}"
+}

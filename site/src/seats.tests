@@ -1,0 +1,62 @@
+import test_tabs { css }
+import ./layout { Layout }
+import ./paint/tableware
+import ./player { Player, lower_left, lower_right, middle, sit_down }
+import ./vector { xy }
+
+with test_tabs
+
+fn outlooks(player: Player) -> List<Text> { player.tab.texts(css(".outlook")) }
+
+// Counts the spots in each bowl where the canvas shows a dumpling's pale skin.
+fn drawn_counts(player: Player) -> List<Int> {
+  Guest.all.map(guest => {
+    bowl = player.layout.bowl(guest) - player.layout.pot()
+    brows = List.filled_by(6, number => bowl + tableware.spot(number) + xy(0.0, -13.0))
+    brows.count(brow => player.color_at(brow).r > 230)
+  })
+}
+
+test "a bowl fills, scores what it offered, and keeps what didn't fit" {
+  set_time_limit(3m)
+  var player = sit_down(layout: each(Layout.landscape, Layout.portrait))
+  player.boil(80)
+  player.scoop_at(middle)
+  player.tip(:panda)
+  player.scoop_at(lower_right)
+  player.tip(:panda)
+  expect outlooks(player) == ["5 of 6", "0 of 6", "0 of 6"]
+  expect drawn_counts(player) == [5, 0, 0]
+  expect player.tab.texts(css(".sum")) == ["total 22"]
+  expect player.scoreboard() == ["0", "91", "0"]
+
+  // Panda pays 3 × 4 × 2 for three sixes, and 3 × 2 for the total of 3, 5 and 2.
+  player.scoop_at(lower_left)
+  expect outlooks(player) == ["Scores 30", "Makes 3 of 6", "Makes 3 of 6"]
+  player.tip(:panda)
+  expect player.scoreboard() == ["30", "88", "0"]
+  expect player.tab.has_text(css("#panda"), "Panda has 2, 5.")
+}
+
+test "a ladle is tipped only once, however often the bowls are pressed" {
+  set_time_limit(3m)
+  var player = sit_down()
+  player.tip(:panda)
+  player.boil(80)
+  player.scoop_at(middle)
+  player.tab.double_click(css("#fox"))
+  player.tip(:frog)
+  expect outlooks(player) == ["0 of 6", "3 of 6", "0 of 6"]
+}
+
+test "a loaded ladle can be dragged to a bowl" {
+  set_time_limit(3m)
+  var player = sit_down()
+  player.boil(80)
+  player.scoop_at(middle)
+  player.tab.pointer_down()
+  player.point_at(player.layout.bowl(:frog) - player.layout.pot())
+  player.tab.pointer_up()
+  expect outlooks(player) == ["0 of 6", "0 of 6", "3 of 6"]
+  expect drawn_counts(player) == [0, 0, 3]
+}
