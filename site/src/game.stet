@@ -1,7 +1,8 @@
 // The meal that's being played, and everything that can be done to it.
 import router
-import ./bowls { Guest }
+import ./bowls { Guest, Serving }
 import ./dumpling { Heat, Step }
+import ./effects { Effect, Happening }
 import ./layout { Layout }
 import ./meal { Meal }
 import ./vector { Vector }
@@ -14,6 +15,11 @@ pub var layout = window_layout()
 
 // The seconds for which the pot has boiled, which every animation goes by.
 pub var time = 0.0
+
+pub var playing_out = List<Effect>()
+
+// The bowls that the last ladleful filled.
+pub var just_served = List<Serving>()
 
 fn window_layout() -> Layout {
   (width, height) = Window.size()
@@ -40,18 +46,34 @@ pub fn choose_seed() -> Int { router.query("pot")?.to_int() else Random.below(1_
 pub fn start(seed: Int, heat: Heat) {
   @meal = Meal(seed, heat)
   @phase = :playing
+  @playing_out.clear()
+  @just_served.clear()
 }
 
+fn animate(take happening: Happening) { @playing_out.push(Effect { happening }) }
+
 pub fn advance(step: Step, aim: Vector?) {
-  @time += F64(step) / 1000.0
-  _ = @meal.advance(step, aim)
+  seconds = F64(step) / 1000.0
+  @time += seconds
+  effects.age(edit @playing_out, seconds)
+  for burst in @meal.advance(step, aim) { animate(:burst(burst.position)) }
   if @phase == :welcome and @meal.is_over() { @meal = Meal(1, :boil) }
 }
 
 pub fn scoop() {
-  if @phase == :playing { @meal.scoop() }
+  if @phase != :playing { return }
+  taken = @meal.pot.floaters.filter(floater => floater.is_highlighted)
+  if taken.is_empty() { return }
+  @meal.scoop()
+  @just_served.clear()
+  for floater in taken { animate(:splash(floater.position)) }
 }
 
 pub fn tip(guest: Guest) {
-  if @phase == :playing { @meal.tip(guest) }
+  if @phase != :playing or @meal.ladle.is_empty() { return }
+  served_before = @meal.bowls.served.size
+  @meal.tip(guest)
+  @just_served = @meal.bowls.served[served_before..]
+  if @just_served.is_empty() { animate(:pour(guest)) }
+  for serving in @just_served { animate(:feast(serving)) }
 }

@@ -1,4 +1,5 @@
 // Where things are on the stage, in units that the canvas scales to fit the window.
+import math { pi }
 import ./bowls { Guest }
 import ./vector { Vector, xy }
 
@@ -43,8 +44,11 @@ pub table Layout.ladle_rest(self, guest: Guest) -> Vector {
   :portrait  | _ => xy(@bowl(guest).x, 770.0)
 }
 
-// The handle lies along that gap.
-pub table Layout.handle_angle(self) -> F64 {
-  :landscape => 1.35
-  :portrait  => 0.15
+// The handle lies along that gap, and swings aside where it would run off the stage.
+pub fn Layout.handle_angle(self, ladle: Vector, length: F64) -> F64 {
+  room = (xy(@width, @height) - ladle - xy(12.0, 12.0)) / length
+  match self {
+    :landscape => pi - room.y.clamp(0.0, 0.98).asin()
+    :portrait => -room.x.clamp(0.0, 0.98).acos()
+  }
 }

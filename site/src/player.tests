@@ -15,7 +15,7 @@ pub data Player { tab: BrowserTab, twin: Meal, layout: Layout, scale: F64 }
 
 pub fn sit_down(layout: Layout = :landscape) -> Player {
   tab = open_tab("/?pot=7")
-  if layout == :portrait { tab.resize(390, 800) }
+  if layout == :portrait { tab.resize(390, 800) } else { tab.resize(900, 600) }
   tab.set_frame_rate(20)
   wait(100ms)
   tab.click("Start cooking")

@@ -51,7 +51,43 @@
 
 .sum small { color: inherit; font-size: 0.62em; line-height: inherit }
 
+.receipt {
+  position: absolute;
+  left: calc((var(--left) - 8) * var(--unit));
+  top: calc((var(--top) + 114) * var(--unit));
+  translate: -100% -50%;
+  width: calc(186 * var(--unit));
+  padding: 0.4em 0.7em 0.6em;
+  border: 1px solid #fff3dc44;
+  border-radius: 0.8em;
+  background: #0a1f24;
+  font-size: calc(16 * var(--unit));
+  line-height: 1.3;
+  text-align: center;
+  white-space: nowrap;
+  pointer-events: none;
+  animation: pop 300ms cubic-bezier(0.3, 1.6, 0.6, 1);
+}
+
+.receipt strong { font-size: 2.4em }
+.receipt ul { margin: 0; padding: 0 }
+.receipt li { display: flex; justify-content: space-between; margin: 0; color: #ff9ecb }
+.receipt li:nth-child(2) { color: #7fd8ff }
+.receipt li:nth-child(3) { color: #c3f25f }
+
+@keyframes pop {
+  from { scale: 0.6 }
+}
+
 @media (orientation: portrait) {
+  .receipt {
+    left: calc(var(--left) * var(--unit));
+    top: calc((var(--top) - 8) * var(--unit));
+    translate: 0 -100%;
+    width: calc(230 * var(--unit));
+    font-size: calc(21 * var(--unit));
+  }
+
   .seat { font-size: calc(25 * var(--unit)) }
   .caption { inset: 80.5% 0 auto }
 }

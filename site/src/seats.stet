@@ -1,5 +1,5 @@
 // A button lies over each guest's placemat, and holds the words that go with their bowl.
-import ./bowls { Guest }
+import ./bowls { Guest, Serving }
 import ./combinations
 import ./division { bowl_size }
 import ./game
@@ -37,6 +37,23 @@ pub view Seat(guest: Guest) {
     </span>
     if @total > 0 { <span class="sum"><small>"total "</small>{@total}</span> }
   </button>
+}
+
+// This takes the ladle's resting place beside the bowl, until the next scoop.
+pub view Receipt(servings: List<Serving>) {
+  first = servings.first() else return
+  corner = game.layout.seat(first.guest)
+
+  <div class="receipt" style.--left={corner.x} style.--top={corner.y}>
+    <strong>"+{servings.sum(serving => serving.points())}"</strong>
+    for i, serving in servings key i {
+      <ul>
+        for combination in serving.combinations key combination.places {
+          <li>"{combination.kind.label} " <b>{combination.points}</b></li>
+        }
+      </ul>
+    }
+  </div>
 }
 
 // How full the bowl is, or what tipping the ladle into it would do.

@@ -36,6 +36,10 @@ test "a bowl fills, scores what it offered, and keeps what didn't fit" {
   player.tip(:panda)
   expect player.scoreboard() == ["30", "88", "0"]
   expect player.tab.has_text(css("#panda"), "Panda has 2, 5.")
+  expect player.tab.texts(css(".receipt strong")) == ["+30"]
+  expect player.tab.texts(css(".receipt li")).sorted() == ["Three alike 24", "Total of 10 6"]
+  player.boil(50)
+  expect drawn_counts(player) == [2, 0, 0]
 }
 
 test "a ladle is tipped only once, however often the bowls are pressed" {

@@ -1,11 +1,11 @@
 // The canvas, and the loop that runs the game.
 import browser
 import ./bowls { Guest }
-import ./seats { Seat }
 import ./dumpling { longest_step }
 import ./game
 import ./hand
 import ./paint/scene { Scene }
+import ./seats { Receipt, Seat }
 
 pub view Stage() {
   <div class="stage">
@@ -23,6 +23,7 @@ pub view Stage() {
     ></canvas>
     if game.phase != :welcome {
       for guest in Guest.all { <Seat guest={guest}/> }
+      <div role="status"><Receipt servings={game.just_served}/></div>
     }
   </div>
 }
@@ -51,6 +52,7 @@ fn run(canvas: HTMLCanvasElement) {
       time: game.time,
       ladle_at: hand.ladle_at,
       is_dipped: hand.is_dipped,
+      effects: game.playing_out,
       offered_to: hand.offered_to,
     }
 

@@ -24,7 +24,12 @@ pub fn paint_guest(pen: Pen, guest: Guest, mood: Mood, gaze: Vector, time: F64) 
     paint_eye(pen, at, gaze, mood == :eating or is_blinking)
   }
 
-  paint_mouth(pen, if guest == :frog { xy(0.0, 10.0) } else { xy(0.0, 24.0) }, mood, time)
+  paint_mouth(pen, mouth(guest), mood, time)
+}
+
+pub table mouth(guest: Guest) -> Vector {
+  :frog => xy(0.0, 10.0)
+  else  => xy(0.0, 24.0)
 }
 
 table right_eye(guest: Guest) -> Vector {

@@ -7,6 +7,8 @@ import ../vector { polar }
 import ./brush { Pen, disc, line, origin, place, ring }
 import ./dumplings
 
+pub const handle_length = 235.0
+
 pub fn paint_mesh(pen: Pen, is_dipped: Bool) {
   disc(pen, origin, ladle_radius, if is_dipped { "#ffe9b855" } else { "#00000026" })
   for i in 1..5 {
@@ -20,8 +22,8 @@ pub fn paint_mesh(pen: Pen, is_dipped: Bool) {
 
 pub fn paint_rim_and_handle(pen: Pen, angle: F64, is_dipped: Bool) {
   line(pen, polar(ladle_radius, angle), polar(160.0, angle), "#d9ab4c", 5.0)
-  line(pen, polar(140.0, angle), polar(235.0, angle), "#59391a", 14.0)
-  line(pen, polar(140.0, angle), polar(235.0, angle), "#dfbd7f", 11.0)
+  line(pen, polar(140.0, angle), polar(handle_length, angle), "#59391a", 14.0)
+  line(pen, polar(140.0, angle), polar(handle_length, angle), "#dfbd7f", 11.0)
   for knot in [170.0, 210.0] {
     line(pen, polar(knot, angle - 0.025), polar(knot, angle + 0.025), "#8a6230", 2.5)
   }

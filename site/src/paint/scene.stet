@@ -1,19 +1,29 @@
 // Paints one whole frame, from the back to the front.
 import browser
+import math { pi }
+import ../bowls { Guest }
 import ../dumpling { Stage }
+import ../effects { Effect }
 import ../layout { Layout }
 import ../meal { Meal }
 import ../vector { Vector }
 import ./brush { Pen, place }
 import ./dumplings
-import ../bowls { Guest }
+import ./flourishes
 import ./guests { Mood }
-import ./tableware
 import ./ladle
 import ./stove
+import ./tableware
 
 // All that a frame shows, apart from the meal. The time is in seconds.
-pub data Scene { layout: Layout, time: F64, ladle_at: Vector, is_dipped: Bool, offered_to: Guest }
+pub data Scene {
+  layout: Layout,
+  time: F64,
+  ladle_at: Vector,
+  is_dipped: Bool,
+  offered_to: Guest,
+  effects: [Effect],
+}
 
 // The pot and the placemats are large and never change, so they have a canvas of their own.
 pub fn paint_backdrop(pen: Pen, layout: Layout) {
@@ -27,11 +37,16 @@ pub fn Scene.paint(self, pen: Pen, meal: Meal) {
   place(pen, @layout.pot(), () => stove.paint_boiling(pen, @time))
   for guest in Guest.all { @paint_seat(pen, meal, guest) }
   @paint_floaters(pen, meal, :under)
+  for effect in @effects { @paint_effect(pen, effect) }
   place(pen, @ladle_at, () => ladle.paint_mesh(pen, @is_dipped))
   @paint_highlights(pen, meal)
   @paint_floaters(pen, meal, :afloat)
   place(pen, @ladle_at, () => {
-    ladle.paint_rim_and_handle(pen, @layout.handle_angle(), @is_dipped)
+    ladle.paint_rim_and_handle(
+      pen,
+      @layout.handle_angle(@ladle_at, ladle.handle_length),
+      @is_dipped,
+    )
     ladle.paint_load(pen, meal.ladle)
   })
 
@@ -68,7 +83,8 @@ fn Scene.paint_highlights(self, pen: Pen, meal: Meal) {
 
 fn Scene.paint_seat(self, pen: Pen, meal: Meal, guest: Guest) {
   bowl = meal.bowls.of(guest)
-  place(pen, @layout.bowl(guest), () => {
+  pouring = @effects.last_where(effect => effect.happening == :pour(guest))?.progress() else 0.0
+  place(pen, @layout.bowl(guest), scale: 1.0 + 0.06 * (pouring * pi).sin(), () => {
     tableware.paint_bowl(pen, guest)
     tableware.paint_contents(pen, bowl)
     tableware.paint_prospects(pen, meal.on_offer(), bowl.size)
@@ -82,5 +98,23 @@ fn Scene.paint_seat(self, pen: Pen, meal: Meal, guest: Guest) {
 }
 
 fn Scene.mood_of(self, guest: Guest, meal: Meal) -> Mood {
+  for effect in @effects {
+    if effect.happening is :feast(serving) and serving.guest == guest { return :eating }
+  }
+
   if guest == @offered_to and not meal.ladle.is_empty() { :hungry } else { :waiting }
+}
+
+fn Scene.paint_effect(self, pen: Pen, effect: Effect) {
+  progress = effect.progress()
+  match effect.happening {
+    :splash(at) => place(pen, @layout.pot() + at, () => flourishes.paint_splash(pen, progress))
+    :burst(at) => place(pen, @layout.pot() + at, () => flourishes.paint_burst(pen, progress))
+    :feast(serving) => {
+      bowl = @layout.bowl(serving.guest)
+      mouth = @layout.head(serving.guest) + guests.mouth(serving.guest)
+      place(pen, bowl, () => flourishes.paint_feast(pen, serving, mouth - bowl, progress))
+    }
+    :pour(_) => {}  // The bowl swells, in paint_seat.
+  }
 }
