@@ -7,6 +7,7 @@
   --font-sans: ui-rounded, "Trebuchet MS", system-ui, sans-serif;
   --font-heading: "Iowan Old Style", Palatino, Georgia, serif;
   --cream: #fff3dc;
+  --ink: #43280f;
   --gold: #ffd15c;
   --cloth: #12333a;
 }
@@ -22,6 +23,12 @@ main {
     repeating-linear-gradient(-45deg, #ffffff06 0 2px, transparent 2px 26px),
     var(--cloth);
 }
+
+@media (height < 520px) {
+  main { grid-template-rows: 44px minmax(0, 1fr) 28px }
+}
+
+h2 { font-family: var(--font-heading) }
 
 /* These match the sizes in layout.stet. */
 .landscape { --stage-width: 1280; --stage-height: 720 }
@@ -50,3 +57,7 @@ canvas {
   height: 100%;
   touch-action: none;
 }
+
+dialog { background: var(--cream); color: var(--ink) }
+dialog::backdrop { background: #06171bb0 }
+dialog h2 { font-size: 1.9rem }

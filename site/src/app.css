@@ -15,6 +15,10 @@ dt { color: #fff3dcb0; font-size: 0.75rem; letter-spacing: 0.08em; text-transfor
 dd { min-width: 2ch; margin: 0; font-size: 1.5rem; font-weight: 700; font-variant-numeric: tabular-nums }
 .points dd { color: var(--gold) }
 
+.toolbar { grid-column: -2; display: flex; justify-content: end; gap: 0.25rem }
+.toolbar button { color: var(--cream); font-size: 1.2rem }
+.toolbar button:hover { background: #fff2 }
+
 .hint {
   margin: 0;
   place-self: center;

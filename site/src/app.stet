@@ -1,5 +1,8 @@
+import icons { Icon }
+import widgets/tooltips
 import ./game
 import ./hand
+import ./pause { Paused }
 import ./stage { Stage }
 import ./words
 
@@ -9,18 +12,27 @@ live burst_skins = game.meal.burst_skins
 live hint = describe_next_move()
 
 view Page() {
-  <main class="dark {game.layout.name}">
+  <main class="light {game.layout.name}">
     <header>
       <h1>"Dumpling Pot Dice"</h1>
-      if game.phase == :welcome {
-        <button on.click={game.start(game.choose_seed(), :boil)}>"Start cooking"</button>
-      } else {
-        <Scoreboard/>
-      }
+      if game.phase != :welcome { <Scoreboard/> }
+      <Toolbar/>
     </header>
     <div class="tabletop"><Stage/></div>
     <p class="hint">{@hint}</p>
+    if game.phase == :paused { <Paused/> }
+    <tooltips.Tooltips/>
   </main>
+}
+
+view Toolbar() {
+  <div class="toolbar">
+    if game.phase != :welcome {
+      <button class="ghost icon" aria-label="Pause" data-tip="Pause" on.click={game.pause()}>
+        <Icon name={icons.pause}/>
+      </button>
+    }
+  </div>
 }
 
 view Scoreboard() {

@@ -7,7 +7,7 @@ import ./layout { Layout }
 import ./meal { Meal }
 import ./vector { Vector }
 
-pub type Phase = welcome | playing
+pub type Phase = welcome | playing | paused
 
 pub var phase = Phase.welcome
 pub var meal = display_meal()
@@ -50,9 +50,24 @@ pub fn start(seed: Int, heat: Heat) {
   @just_served.clear()
 }
 
+pub fn pause() {
+  if @phase == :playing { @phase = :paused }
+}
+
+pub fn resume() {
+  if @phase == :paused { @phase = :playing }
+}
+
+pub fn leave() {
+  @meal = display_meal()
+  @phase = :welcome
+  @playing_out.clear()
+}
+
 fn animate(take happening: Happening) { @playing_out.push(Effect { happening }) }
 
 pub fn advance(step: Step, aim: Vector?) {
+  if @phase == :paused { return }
   seconds = F64(step) / 1000.0
   @time += seconds
   effects.age(edit @playing_out, seconds)

@@ -28,6 +28,13 @@ pub live aim = if game.phase == :playing and game.meal.ladle.is_empty() {
 
 pub live is_dipped = @grip != :loose and @aim is not none
 
+// A press that a pause interrupts is forgotten, since its release may never be heard.
+task let_go {
+  restart on game.phase
+
+  @grip = :loose
+}
+
 fn over_pot(point: Vector?) -> Vector? {
   if (try point).length() <= pot_radius + 60.0 { point } else { none }
 }

@@ -2,6 +2,7 @@
 import math { tau }
 import test_tabs { BrowserTab, TestColor, css, open_tab, wait }
 import ./bowls { Guest }
+import ./dumpling { Heat }
 import ./layout { Layout }
 import ./meal { Meal }
 import ./vector { Vector, polar, xy }
@@ -13,14 +14,15 @@ pub const lower_left = xy(-90.0, 160.0)
 
 pub data Player { tab: BrowserTab, twin: Meal, layout: Layout, scale: F64 }
 
-pub fn sit_down(layout: Layout = :landscape) -> Player {
+pub fn sit_down(layout: Layout = :landscape, heat: Heat = :boil) -> Player {
   tab = open_tab("/?pot=7")
   if layout == :portrait { tab.resize(390, 800) } else { tab.resize(900, 600) }
   tab.set_frame_rate(20)
   wait(100ms)
+  tab.click(css("#{heat.name}"))
   tab.click("Start cooking")
   scale = tab.bounding_box(css("#play")).width / layout.width
-  Player { tab, twin: Meal(7, :boil), layout, scale }
+  Player { tab, twin: Meal(7, heat), layout, scale }
 }
 
 pub fn Player.boil(edit self, frames: Int) {

@@ -6,7 +6,7 @@
   height: calc(var(--height) * var(--unit));
   border-radius: calc(18 * var(--unit));
   background: none;
-  color: #43280f;
+  color: var(--ink);
   font-size: calc(20 * var(--unit));
   line-height: 1.2;
   cursor: default;

@@ -6,10 +6,17 @@ import ./game
 import ./hand
 import ./paint/scene { Scene }
 import ./seats { Receipt, Seat }
+import ./welcome { Welcome }
+
+live is_table_laid = game.phase != :welcome
 
 pub view Stage() {
   <div class="stage">
-    <canvas key={game.layout} aria-hidden="true" on.mount={keep_backdrop(element)}></canvas>
+    <canvas
+      key="{game.layout.name} {@is_table_laid}"
+      aria-hidden="true"
+      on.mount={keep_backdrop(element)}
+    ></canvas>
     <canvas
       id="play"
       role="img"
@@ -21,7 +28,9 @@ pub view Stage() {
       on.pointercancel={hand.cancel(event)}
       on.pointerleave={hand.leave()}
     ></canvas>
-    if game.phase != :welcome {
+    if not @is_table_laid {
+      <Welcome/>
+    } else {
       for guest in Guest.all { <Seat guest={guest}/> }
       <div role="status"><Receipt servings={game.just_served}/></div>
     }
@@ -32,7 +41,7 @@ fn keep_backdrop(canvas: HTMLCanvasElement) {
   pen = canvas.get_context("2d") else return
   ResizeObserver(_ => {
     match_screen(canvas)
-    scene.paint_backdrop(pen, game.layout)
+    scene.paint_backdrop(pen, game.layout, @is_table_laid)
   }).observe(canvas)
 }
 
@@ -50,6 +59,7 @@ fn run(canvas: HTMLCanvasElement) {
     frame = Scene {
       layout: game.layout,
       time: game.time,
+      is_table_laid: @is_table_laid,
       ladle_at: hand.ladle_at,
       is_dipped: hand.is_dipped,
       effects: game.playing_out,

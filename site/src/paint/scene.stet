@@ -19,6 +19,7 @@ import ./tableware
 pub data Scene {
   layout: Layout,
   time: F64,
+  is_table_laid: Bool,
   ladle_at: Vector,
   is_dipped: Bool,
   offered_to: Guest,
@@ -26,32 +27,37 @@ pub data Scene {
 }
 
 // The pot and the placemats are large and never change, so they have a canvas of their own.
-pub fn paint_backdrop(pen: Pen, layout: Layout) {
+pub fn paint_backdrop(pen: Pen, layout: Layout, is_table_laid: Bool) {
   prepare(pen, layout)
   place(pen, layout.pot(), () => stove.paint_pot(pen))
+  if not is_table_laid { return }
   for guest in Guest.all { tableware.paint_placemat(pen, layout, guest) }
 }
 
 pub fn Scene.paint(self, pen: Pen, meal: Meal) {
   prepare(pen, @layout)
   place(pen, @layout.pot(), () => stove.paint_boiling(pen, @time))
-  for guest in Guest.all { @paint_seat(pen, meal, guest) }
   @paint_floaters(pen, meal, :under)
+  if @is_table_laid {
+    for guest in Guest.all { @paint_seat(pen, meal, guest) }
+    place(pen, @ladle_at, () => ladle.paint_mesh(pen, @is_dipped))
+  }
+
   for effect in @effects { @paint_effect(pen, effect) }
-  place(pen, @ladle_at, () => ladle.paint_mesh(pen, @is_dipped))
   @paint_highlights(pen, meal)
   @paint_floaters(pen, meal, :afloat)
-  place(pen, @ladle_at, () => {
-    ladle.paint_rim_and_handle(
-      pen,
-      @layout.handle_angle(@ladle_at, ladle.handle_length),
-      @is_dipped,
-    )
-    ladle.paint_load(pen, meal.ladle)
-  })
+  if @is_table_laid { @paint_ladle(pen, meal) }
 
   // These come last, so that nothing can hide a split seam.
   @paint_floaters(pen, meal, :split)
+}
+
+fn Scene.paint_ladle(self, pen: Pen, meal: Meal) {
+  angle = @layout.handle_angle(@ladle_at, ladle.handle_length)
+  place(pen, @ladle_at, () => {
+    ladle.paint_rim_and_handle(pen, angle, @is_dipped)
+    ladle.paint_load(pen, meal.ladle)
+  })
 }
 
 fn prepare(pen: Pen, layout: Layout) {

@@ -1,0 +1,47 @@
+import test_tabs { css, wait }
+import ./player { middle, sit_down }
+
+with test_tabs
+
+test "nothing cooks while the lid is on" {
+  set_time_limit(3m)
+  var player = sit_down(layout: :portrait)
+  player.boil(80)
+  player.tab.click("Pause")
+  wait(4s)
+  player.tab.click("Keep cooking")
+  player.scoop_at(middle)
+  expect player.hint() == "Choose a bowl for 3, 6, 6"
+}
+
+test "leaving the tab pauses the meal, and drops a scoop that was half made" {
+  set_time_limit(3m)
+  var player = sit_down(layout: :portrait)
+  player.boil(80)
+  player.point_at(middle)
+  player.tab.pointer_down()
+  player.tab.hide()
+  wait(5m)
+  player.tab.show()
+  expect player.tab.is_visible("The lid is on")
+  player.tab.press("escape")
+  player.boil(1)
+  player.tab.pointer_up()
+  expect player.scoreboard() == ["0", "96", "0"]
+  player.scoop_at(middle)
+  expect player.scoreboard() == ["0", "93", "0"]
+}
+
+test "a meal that's given up leaves nothing in the next one" {
+  set_time_limit(3m)
+  var player = sit_down(layout: :portrait)
+  player.boil(80)
+  player.scoop_at(middle)
+  player.tip(:fox)
+  player.tab.click("Pause")
+  player.tab.click("Give up this meal")
+  expect not player.tab.overflows_horizontally(css("html"))
+  player.tab.click("Start cooking")
+  expect player.scoreboard() == ["0", "96", "0"]
+  expect player.tab.texts(css(".outlook")) == ["0 of 6", "0 of 6", "0 of 6"]
+}

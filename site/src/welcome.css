@@ -1,0 +1,39 @@
+.welcome {
+  position: absolute;
+  inset: 50% 2% auto 57%;
+  translate: 0 -50%;
+  display: grid;
+  gap: 1em;
+  max-height: 100%;
+  padding: 1.5em;
+  overflow: auto;
+  border-radius: 1.2em;
+  background: var(--cream);
+  box-shadow: 0 12px 40px #0007;
+  color: var(--ink);
+  font-size: max(12px, 19 * var(--unit));
+  line-height: 1.35;
+}
+
+h2 { margin: 0; font-size: 2em; line-height: 1.05 }
+ol { display: grid; gap: 0.6em; margin: 0; padding: 0; list-style: none }
+li { margin: 0 }
+li b { color: var(--primary-text) }
+small { font-size: 0.75em; font-weight: 400; text-align: center }
+
+.heats { display: grid; grid-template-columns: repeat(3, 1fr); gap: 0.5em }
+
+button { height: auto; min-height: 0; padding: 0.6em 0.2em; font-size: inherit }
+.heats button { display: grid; gap: 0.1em; background: #f1e1c1; line-height: 1.2 }
+.heats [aria-pressed="true"] { background: #fff; box-shadow: inset 0 0 0 2px var(--primary) }
+.primary { font-size: 1.2em; font-weight: 700 }
+
+@media (orientation: portrait) {
+  .welcome { inset: auto 1% 0; translate: none; gap: 0.7em; padding: 1.1em; font-size: max(12px, 25 * var(--unit)) }
+  h2 { font-size: 1.7em }
+}
+
+@media (height < 520px) and (aspect-ratio > 1.9) {
+  .welcome { left: 54%; right: -12%; gap: 0.5em; max-height: 112%; padding: 0.9em }
+  h2 { font-size: 1.5em }
+}
