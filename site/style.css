@@ -7,6 +7,7 @@
   --font-sans: ui-rounded, "Trebuchet MS", system-ui, sans-serif;
   --font-heading: "Iowan Old Style", Palatino, Georgia, serif;
   --cream: #fff3dc;
+  --crust: #f1e1c1;
   --ink: #43280f;
   --gold: #ffd15c;
   --cloth: #12333a;
@@ -58,6 +59,14 @@ canvas {
   touch-action: none;
 }
 
-dialog { background: var(--cream); color: var(--ink) }
+dialog {
+  --background: var(--cream);
+  --card: var(--cream);
+  --border: #e6d3ac;
+  background: var(--cream);
+  color: var(--ink);
+}
+
+dialog .row button:not(.primary) { background: var(--crust) }
 dialog::backdrop { background: #06171bb0 }
 dialog h2 { font-size: 1.9rem }

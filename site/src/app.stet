@@ -4,6 +4,7 @@ import ./game
 import ./hand
 import ./pause { Paused }
 import ./stage { Stage }
+import ./tally { Tally }
 import ./words
 
 live points = game.meal.bowls.points()
@@ -21,6 +22,7 @@ view Page() {
     <div class="tabletop"><Stage/></div>
     <p class="hint">{@hint}</p>
     if game.phase == :paused { <Paused/> }
+    if game.phase == :finished { <Tally finished={game.meal}/> }
     <tooltips.Tooltips/>
   </main>
 }
@@ -47,6 +49,7 @@ fn describe_next_move() -> Text {
   if game.phase != :playing { return "" }
   (held, beneath) = (game.meal.ladle, game.meal.pot.highlighted())
   if not held.is_empty() { return "Choose a bowl for {words.numbers(held)}" }
+  if game.meal.is_over() { return "That was the last one!" }
   if beneath.is_empty() { return "Move the ladle over some dumplings" }
   verb = if hand.is_dipped { "Let go" } else { "Press and let go" }
   "{verb} to scoop {words.numbers(beneath)}"

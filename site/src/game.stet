@@ -5,13 +5,15 @@ import ./dumpling { Heat, Step }
 import ./effects { Effect, Happening }
 import ./layout { Layout }
 import ./meal { Meal }
+import ./records
 import ./vector { Vector }
 
-pub type Phase = welcome | playing | paused
+pub type Phase = welcome | playing | paused | finished
 
 pub var phase = Phase.welcome
 pub var meal = display_meal()
 pub var layout = window_layout()
+pub var is_new_best = false
 
 // The seconds for which the pot has boiled, which every animation goes by.
 pub var time = 0.0
@@ -41,9 +43,8 @@ fn display_meal() -> Meal {
 }
 
 // An address such as ?pot=42 always gives the same dumplings.
-pub fn choose_seed() -> Int { router.query("pot")?.to_int() else Random.below(1_000_000) }
-
-pub fn start(seed: Int, heat: Heat) {
+pub fn start(heat: Heat) {
+  seed = router.query("pot")?.to_int() else Random.below(1_000_000_000)
   @meal = Meal(seed, heat)
   @phase = :playing
   @playing_out.clear()
@@ -72,7 +73,15 @@ pub fn advance(step: Step, aim: Vector?) {
   @time += seconds
   effects.age(edit @playing_out, seconds)
   for burst in @meal.advance(step, aim) { animate(:burst(burst.position)) }
-  if @phase == :welcome and @meal.is_over() { @meal = Meal(1, :boil) }
+  if @meal.is_over() and @playing_out.is_empty() { finish() }
+}
+
+fn finish() {
+  if @phase == :welcome { @meal = Meal(1, :boil) }
+  if @phase == :playing {
+    @is_new_best = records.enter(@meal.heat, @meal.bowls.points())
+    @phase = :finished
+  }
 }
 
 pub fn scoop() {

@@ -66,6 +66,9 @@ pub fn Player.scoop_at(edit self, point: Vector) {
   @tab.pointer_up()
   _ = @twin.advance(50, point)
   @twin.scoop()
+
+  // The tab draws an extra frame after each step, in which the cook may top up the pot.
+  _ = @twin.advance(0, none)
 }
 
 pub fn Player.tip(edit self, guest: Guest) {
@@ -75,3 +78,22 @@ pub fn Player.tip(edit self, guest: Guest) {
 
 // The points, the dumplings left and the burst skins.
 pub fn Player.scoreboard(self) -> List<Text> { @tab.texts(css(".scoreboard dd")) }
+
+// Scoops the oldest dumpling that's up, with its neighbors, for each guest in turn.
+pub fn Player.play_until_left(edit self, left: Int) {
+  var turn = 0
+  while @twin.left_to_cook() > left {
+    if @twin.pot.floaters.first_where(it => it.dumpling.is_up())?.position is some(position) {
+      @scoop_at(position)
+      @tip(Guest.all[turn % 3])
+      turn += 1
+    } else {
+      @boil(45)
+    }
+  }
+}
+
+pub fn Player.let_the_rest_burst(edit self) {
+  while not @twin.is_over() { @boil(20) }
+  @boil(62)
+}

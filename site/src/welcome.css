@@ -24,8 +24,9 @@ small { font-size: 0.75em; font-weight: 400; text-align: center }
 .heats { display: grid; grid-template-columns: repeat(3, 1fr); gap: 0.5em }
 
 button { height: auto; min-height: 0; padding: 0.6em 0.2em; font-size: inherit }
-.heats button { display: grid; gap: 0.1em; background: #f1e1c1; line-height: 1.2 }
+.heats button { display: grid; gap: 0.1em; background: var(--crust); line-height: 1.2 }
 .heats [aria-pressed="true"] { background: #fff; box-shadow: inset 0 0 0 2px var(--primary) }
+.best { color: var(--primary-text); font-weight: 700 }
 .primary { font-size: 1.2em; font-weight: 700 }
 
 @media (orientation: portrait) {

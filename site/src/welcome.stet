@@ -2,6 +2,7 @@
 import ./dumpling { Heat }
 import ./game
 import ./meal { meal_size }
+import ./records
 
 var heat = Heat.simmer
 
@@ -27,12 +28,13 @@ pub view Welcome() {
       for choice in Heat.all {
         <button id={choice.name} aria-pressed={choice == @heat} on.click={@heat = choice}>
           <b>{choice.label}</b> " " <small>{pace(choice)}</small>
+          if records.best(choice) > 0 {
+            <small class="best">"Best {records.best(choice).with_commas()}"</small>
+          }
         </button>
       }
     </div>
-    <button class="primary" autofocus on.click={game.start(game.choose_seed(), @heat)}>
-      "Start cooking"
-    </button>
+    <button class="primary" autofocus on.click={game.start(@heat)}>"Start cooking"</button>
     <small>"A meal is {meal_size} dumplings. More stars mean more points."</small>
   </section>
 }

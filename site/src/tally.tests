@@ -1,0 +1,42 @@
+import test_tabs { css }
+import ./player { sit_down }
+
+with test_tabs
+
+// One meal takes a while to play, so this test reads back everything that follows from it.
+test "a meal ends with its tally, and a better score replaces the record for its heat alone" {
+  set_time_limit(10m)
+  var player = sit_down(layout: :portrait, heat: :furious)
+  tab = player.tab
+  old_best = each(356, 358)
+  tab.store(:local, "records", `{"best_by_heat":{"simmer":1200,"furious":` + "{old_best}" + `}}`)
+  player.play_until_left(6)
+  player.let_the_rest_burst()
+
+  // 6 burst, 13 bowls of six and 12 unserved make 96.
+  expect tab.texts(css("dialog dl div"))
+    == ["Points 357", "Burst skins 6", "Bowls served 13", "Left unserved 12"]
+  expect tab.texts(css("dialog h2")) == ["Kitchen helper"]
+  expect tab.texts(css("tbody tr"))[..3] == [
+    "Panda 6 ★ 6 ★ 6 ★ 6 ★ Four alike +48 48",
+    "Fox 4 ★ 5 ★ 6 ★ Run of three +18 2 ★ 2 ★ Pair +4 22",
+    "Frog 1 ★ 4 ★ 5 ★ Total of 10 +12 1 ★ 4 ★ 5 ★ Total of 10 +12 24",
+  ]
+  expect tab.texts(css("tbody td:last-child")).sum(cell => cell.to_int() else panic("{cell}"))
+    == 357
+  expect not tab.overflows_horizontally(css("dialog"))
+  remark = if old_best == 356 {
+    "That's your best meal yet on Furious!"
+  } else {
+    "Your best on Furious is 358."
+  }
+
+  expect tab.texts(css("hgroup p")) == [remark]
+
+  tab.click("Cook another")
+  expect player.scoreboard() == ["0", "96", "0"]
+  tab.reload()
+  expect tab.texts(css("#simmer .best")) == ["Best 1,200"]
+  expect tab.texts(css("#boil .best")) == []
+  expect tab.texts(css("#furious .best")) == ["Best {max(old_best, 357)}"]
+}
