@@ -2,6 +2,7 @@ import icons { Icon }
 import widgets/tooltips
 import ./game
 import ./hand
+import ./keyboard
 import ./pause { Paused }
 import ./stage { Stage }
 import ./tally { Tally }
@@ -13,7 +14,7 @@ live burst_skins = game.meal.burst_skins
 live hint = describe_next_move()
 
 view Page() {
-  <main class="light {game.layout.name}">
+  <main class="light {game.layout.name}" on.keydown={keyboard.press(event)} on.keyup={keyboard.release(event)}>
     <header>
       <h1>"Dumpling Pot Dice"</h1>
       if game.phase != :welcome { <Scoreboard/> }

@@ -1,4 +1,4 @@
-// The hand that holds the ladle, whether it's a mouse or a finger.
+// The hand that holds the ladle, whether it's a mouse, a finger or the keyboard.
 import ./bowls { Guest }
 import ./currents { pot_radius }
 import ./dumpling { Step }
@@ -6,12 +6,15 @@ import ./game
 import ./vector { Vector, xy }
 
 // What's pressing the ladle into the broth. Only the same thing can release it.
-type Grip = loose | pointer(id: Int)
+type Grip = loose | pointer(id: Int) | space_bar
 
 var grip = Grip.loose
 
 // This is measured from the middle of the pot.
 var pointing_at: Vector? = none
+
+// How fast the arrow keys are moving it, in units a millisecond.
+var key_speed = 0.0
 
 // The ladle rests beside this guest's bowl.
 pub var offered_to = Guest.fox
@@ -74,6 +77,30 @@ pub fn cancel(event: PointerEvent) {
 // A finger leaves as soon as it's lifted.
 pub fn leave() {
   if @grip == :loose { @pointing_at = none }
+}
+
+pub fn press_key() {
+  if @grip != :loose { return }
+  @grip = :space_bar
+  @pointing_at = over_pot(@pointing_at) else Vector {}
+}
+
+pub fn release_key() {
+  if @grip != :space_bar { return }
+  @grip = :loose
+  game.scoop()
+}
+
+// It gathers speed, so that a tap is a nudge and a long press crosses the pot.
+pub fn steer(heading: Vector, step: Step) {
+  if heading.length() == 0.0 {
+    @key_speed = 0.0
+    return
+  }
+
+  @key_speed = (@key_speed + 0.002 * F64(step)).clamp(0.2, 0.65)
+  from = over_pot(@pointing_at) else Vector {}
+  @pointing_at = (from + heading * (@key_speed * F64(step))).at_most(pot_radius)
 }
 
 pub fn offer_to(guest: Guest) { @offered_to = guest }

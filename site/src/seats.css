@@ -38,6 +38,12 @@
 
 .offered .outlook { background: var(--cloth); color: var(--cream) }
 
+kbd { position: absolute; top: 0.6em; right: 0.6em; background: #fff6; color: inherit; font-size: 0.7em }
+
+@media (hover: none), (orientation: portrait), (height < 520px) {
+  kbd { display: none }
+}
+
 .sum {
   position: absolute;
   left: calc(115 * var(--unit));

@@ -36,6 +36,7 @@ pub view Seat(guest: Guest) {
       <span class="outlook">{@outlook}</span>
     </span>
     if @total > 0 { <span class="sum"><small>"total "</small>{@total}</span> }
+    <kbd aria-hidden="true">{Int(guest) + 1}</kbd>
   </button>
 }
 

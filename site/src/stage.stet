@@ -4,6 +4,7 @@ import ./bowls { Guest }
 import ./dumpling { longest_step }
 import ./game
 import ./hand
+import ./keyboard
 import ./paint/scene { Scene }
 import ./seats { Receipt, Seat }
 import ./welcome { Welcome }
@@ -53,6 +54,7 @@ fn run(canvas: HTMLCanvasElement) {
     now = (await Window.next_frame()).round()
     step = (now - last_frame).to_int_clamped(0, longest_step)
     last_frame = now
+    hand.steer(keyboard.heading(), step)
     hand.advance(step)
     game.advance(step, hand.aim)
     match_screen(canvas)

@@ -1,0 +1,64 @@
+// Playing without a pointer.
+import widgets/shortcuts { Command }
+import ./bowls { Guest }
+import ./game
+import ./hand
+import ./vector { Vector, xy }
+
+pub type Action = tip(Guest) | pause
+
+pub const commands: List<Command<Action>> = [
+  Command { id: Action.tip(:panda), label: "Tip into Panda's bowl", keys: "1" },
+  Command { id: Action.tip(:fox), label: "Tip into Fox's bowl", keys: "2" },
+  Command { id: Action.tip(:frog), label: "Tip into Frog's bowl", keys: "3" },
+  Command { id: Action.pause, label: "Pause", keys: "escape" },
+]
+
+var listener = shortcuts.Listener()
+var held_arrows = Map<Text, Vector>()
+
+table direction(key: Str) -> Vector? {
+  "ArrowLeft"  => xy(-1.0, 0.0)
+  "ArrowRight" => xy(1.0, 0.0)
+  "ArrowUp"    => xy(0.0, -1.0)
+  "ArrowDown"  => xy(0.0, 1.0)
+  else         => none
+}
+
+// A key that's let go during a pause may never be reported.
+task forget_keys {
+  restart on game.phase
+
+  @held_arrows.clear()
+}
+
+pub fn heading() -> Vector {
+  var sum = Vector {}
+  for _, arrow in @held_arrows { sum += arrow }
+  sum.at_most(1.0)
+}
+
+pub fn press(event: KeyEvent) {
+  if game.phase != :playing or event.alt or event.ctrl or event.meta { return }
+  if direction(event.key) is some(arrow) {
+    event.prevent_default()
+    @held_arrows[event.key] = arrow
+  } else if event.key == " " {
+    event.prevent_default()
+    if not event.repeat { hand.press_key() }
+  } else if @listener.press(event, commands) is some(command) {
+    match command {
+      :tip(guest) => hand.tip(guest)
+      :pause => game.pause()
+    }
+  }
+}
+
+pub fn release(event: KeyEvent) {
+  _ = @held_arrows.swap_remove(event.key)
+  if event.key == " " and game.phase == :playing {
+    // Otherwise Space would also press whichever bowl was last clicked.
+    event.prevent_default()
+    hand.release_key()
+  }
+}

@@ -1,0 +1,43 @@
+import test_tabs { css }
+import ./player { sit_down }
+
+with test_tabs
+
+test "the keys alone steer, scoop and tip, even while a bowl has the focus" {
+  set_time_limit(3m)
+  var player = sit_down()
+  tab = player.tab
+  tab.focus(css("#panda"))
+  tab.key_down("space")
+  player.boil(80)
+  tab.key_up("space")
+  expect player.hint() == "Choose a bowl for 3, 6, 6"
+  tab.press("3")
+
+  tab.key_down("right")
+  tab.key_down("down")
+  player.boil(7)
+  tab.key_up("down")
+  player.boil(2)
+  tab.key_up("right")
+  player.boil(2)
+  tab.press("space")
+  tab.press("2")
+  expect tab.texts(css(".seat .sr-only"))
+    == ["Panda has nothing.", "Fox has 2, 5.", "Frog has 3, 6, 6."]
+}
+
+test "keys that were down when the meal paused are forgotten" {
+  set_time_limit(3m)
+  var player = sit_down()
+  tab = player.tab
+  tab.key_down("space")
+  player.boil(80)
+  tab.key_down("up")
+  tab.press("escape")
+  expect tab.is_visible("The lid is on")
+  tab.press("enter")
+  player.boil(10)
+  tab.key_up("space")
+  expect player.hint() == "Press and let go to scoop 3, 6, 6"
+}
