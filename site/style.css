@@ -60,8 +60,6 @@ canvas {
 }
 
 dialog {
-  --background: var(--cream);
-  --card: var(--cream);
   --border: #e6d3ac;
   background: var(--cream);
   color: var(--ink);
@@ -70,3 +68,5 @@ dialog {
 dialog .row button:not(.primary) { background: var(--crust) }
 dialog::backdrop { background: #06171bb0 }
 dialog h2 { font-size: 1.9rem }
+dialog tr { --row-background: var(--cream) }
+dialog :is(th, td) { min-width: 0; padding-inline: 0.25rem; background: var(--cream) }

@@ -2,16 +2,29 @@ import icons { Icon }
 import widgets/tooltips
 import ./game
 import ./hand
+import ./help { Help }
 import ./keyboard
 import ./pause { Paused }
 import ./stage { Stage }
 import ./tally { Tally }
 import ./words
 
+var is_help_open = false
+
 live points = game.meal.bowls.points()
 live left_to_cook = game.meal.left_to_cook()
 live burst_skins = game.meal.burst_skins
 live hint = describe_next_move()
+
+fn open_help() {
+  @is_help_open = true
+  game.pause()
+}
+
+fn close_help() {
+  @is_help_open = false
+  game.resume()
+}
 
 view Page() {
   <main class="light {game.layout.name}" on.keydown={keyboard.press(event)} on.keyup={keyboard.release(event)}>
@@ -22,7 +35,7 @@ view Page() {
     </header>
     <div class="tabletop"><Stage/></div>
     <p class="hint">{@hint}</p>
-    if game.phase == :paused { <Paused/> }
+    if @is_help_open { <Help on.close={close_help()}/> } else if game.phase == :paused { <Paused/> }
     if game.phase == :finished { <Tally finished={game.meal}/> }
     <tooltips.Tooltips/>
   </main>
@@ -31,11 +44,14 @@ view Page() {
 view Toolbar() {
   <div class="toolbar">
     if game.phase != :welcome {
-      <button class="ghost icon" aria-label="Pause" data-tip="Pause" on.click={game.pause()}>
-        <Icon name={icons.pause}/>
-      </button>
+      <Tool label="Pause" on.click={game.pause()}><Icon name={icons.pause}/></Tool>
     }
+    <Tool label="How to play" on.click={open_help()}><Icon name={icons.circle_question_mark}/></Tool>
   </div>
+}
+
+view Tool(label: Str, children: view(), ...button) {
+  <button class="ghost icon" aria-label={label} data-tip={label} ...>children()</button>
 }
 
 view Scoreboard() {

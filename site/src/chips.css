@@ -2,7 +2,7 @@
 
 .dumpling {
   position: relative;
-  width: 30px;
+  width: 28px;
   height: 26px;
   margin-bottom: 4px;
   border: 1px solid #b98b5b;

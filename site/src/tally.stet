@@ -58,7 +58,7 @@ view Bill(servings: List<Serving>) {
   })
 
   live columns = [
-    data_table.column("guest", "Guest"),
+    data_table.column("guest", "Guest", sortable: false),
     data_table.column("division", "Best division", sortable: false, has_data: false),
     data_table.column("points", "Points", numeric: true),
   ]

@@ -24,7 +24,7 @@ test "a meal ends with its tally, and a better score replaces the record for its
   ]
   expect tab.texts(css("tbody td:last-child")).sum(cell => cell.to_int() else panic("{cell}"))
     == 357
-  expect not tab.overflows_horizontally(css("dialog"))
+  expect tab.bounding_box(css("table")).width < tab.bounding_box(css("dialog")).width - 24.0
   remark = if old_best == 356 {
     "That's your best meal yet on Furious!"
   } else {
