@@ -5,6 +5,7 @@ import ./hand
 import ./help { Help }
 import ./keyboard
 import ./pause { Paused }
+import ./sound
 import ./stage { Stage }
 import ./tally { Tally }
 import ./words
@@ -27,7 +28,11 @@ fn close_help() {
 }
 
 view Page() {
-  <main class="light {game.layout.name}" on.keydown={keyboard.press(event)} on.keyup={keyboard.release(event)}>
+  <main
+    class="light {game.layout.name}"
+    on.keydown={keyboard.press(event)}
+    on.keyup={keyboard.release(event)}
+  >
     <header>
       <h1>"Dumpling Pot Dice"</h1>
       if game.phase != :welcome { <Scoreboard/> }
@@ -46,7 +51,12 @@ view Toolbar() {
     if game.phase != :welcome {
       <Tool label="Pause" on.click={game.pause()}><Icon name={icons.pause}/></Tool>
     }
-    <Tool label="How to play" on.click={open_help()}><Icon name={icons.circle_question_mark}/></Tool>
+    <Tool label={if sound.is_on { "Mute" } else { "Unmute" }} on.click={sound.toggle()}>
+      <Icon name={if sound.is_on { icons.volume_2 } else { icons.volume_x }}/>
+    </Tool>
+    <Tool label="How to play" on.click={open_help()}>
+      <Icon name={icons.circle_question_mark}/>
+    </Tool>
   </div>
 }
 

@@ -6,6 +6,7 @@ import ./effects { Effect, Happening }
 import ./layout { Layout }
 import ./meal { Meal }
 import ./records
+import ./sound
 import ./vector { Vector }
 
 pub type Phase = welcome | playing | paused | finished
@@ -45,6 +46,7 @@ fn display_meal() -> Meal {
 // An address such as ?pot=42 always gives the same dumplings.
 pub fn start(heat: Heat) {
   seed = router.query("pot")?.to_int() else Random.below(1_000_000_000)
+  sound.wake()
   @meal = Meal(seed, heat)
   @phase = :playing
   @playing_out.clear()
@@ -65,7 +67,10 @@ pub fn leave() {
   @playing_out.clear()
 }
 
-fn animate(take happening: Happening) { @playing_out.push(Effect { happening }) }
+fn animate(take happening: Happening) {
+  if @phase == :playing { sound.play(happening) }
+  @playing_out.push(Effect { happening })
+}
 
 pub fn advance(step: Step, aim: Vector?) {
   if @phase == :paused { return }
@@ -73,7 +78,14 @@ pub fn advance(step: Step, aim: Vector?) {
   @time += seconds
   effects.age(edit @playing_out, seconds)
   for burst in @meal.advance(step, aim) { animate(:burst(burst.position)) }
+  if @phase == :playing and step > 0 { announce_changes() }
   if @meal.is_over() and @playing_out.is_empty() { finish() }
+}
+
+fn announce_changes() {
+  for floater in @meal.pot.floaters {
+    if floater.dumpling.time_in_stage == 0 { sound.announce(floater.dumpling) }
+  }
 }
 
 fn finish() {

@@ -1,0 +1,21 @@
+import test_tabs { open_tab }
+import ./player { sit_down }
+
+with test_tabs
+
+test "the sound stays off once it's been turned off" {
+  set_time_limit(3m)
+  tab = open_tab("/")
+  tab.click("Mute")
+  tab.reload()
+  tab.click("Unmute")
+  expect tab.is_visible("Mute")
+}
+
+test "pressing things at random never breaks the page" {
+  set_time_limit(10m)
+  var player = sit_down(layout: :portrait)
+  player.boil(60)
+  player.tab.set_frame_rate(2)
+  player.tab.run_random_steps(60)
+}

@@ -1,0 +1,69 @@
+// Every sound is a few sliding tones, so the page has no files to load.
+import browser
+import storage
+import ./dumpling { Dumpling }
+import ./effects { Happening }
+
+live preference = storage.slot("sound", true)
+pub live is_on = @preference.value
+
+var audio: AudioContext? = none
+
+pub fn toggle() { @preference.set(not @is_on) }
+
+// A browser allows sound only after a click or a key press, so this is called from one.
+pub action wake() {
+  skip if running
+
+  if @audio is none and window.supports("AudioContext") { @audio = AudioContext() }
+  context = @audio else return
+
+  // If the browser refuses, the game goes on in silence.
+  await context.resume() catch _ {}
+}
+
+pub fn play(happening: Happening) {
+  match happening {
+    :splash(_) => tone(:sine, 220.0, 620.0, 0.14, 0.06)
+    :burst(_) => {
+      tone(:triangle, 210.0, 45.0, 0.28, 0.22)
+      tone(:square, 900.0, 120.0, 0.05, 0.04)
+    }
+    :pour(_) => {
+      tone(:sine, 420.0, 180.0, 0.12, 0.16)
+      tone(:sine, 1760.0, 1740.0, 0.25, 0.03, delay: 0.04)
+    }
+    :feast(serving) => fanfare(serving.points())
+  }
+}
+
+// For a dumpling that has just reached its stage. A higher number surfaces with a higher plop.
+pub fn announce(changed: Dumpling) {
+  pitch = 240.0 + 45.0 * F64(changed.morsel().face)
+  if changed.stage == :afloat { tone(:sine, pitch, 2.0 * pitch, 0.07, 0.025) }
+  if changed.stage == :split { tone(:sawtooth, 900.0, 1500.0, 0.18, 0.025) }
+}
+
+// A better bowl climbs further up a pentatonic scale.
+fn fanfare(points: Int) {
+  scale = [523.3, 587.3, 659.3, 784.0, 880.0, 1046.5, 1174.7, 1318.5]
+  for i, pitch in scale[..min(2 + points / 30, scale.size)] {
+    tone(:triangle, pitch, pitch, 0.5, 0.12, delay: 0.075 * F64(i))
+  }
+}
+
+fn tone(shape: OscillatorType, from: F64, to: F64, seconds: F64, loudness: F64, delay: F64 = 0.0) {
+  if not @is_on { return }
+  context = @audio else return
+  start = context.current_time + delay
+  oscillator = OscillatorNode(context, type: shape)
+  oscillator.frequency.set_value_at_time(from, start)
+  oscillator.frequency.exponential_ramp_to_value_at_time(to, start + seconds)
+  volume = GainNode(context)
+  volume.gain.set_value_at_time(loudness, start)
+  volume.gain.exponential_ramp_to_value_at_time(0.001, start + seconds)
+  oscillator.connect(volume)
+  volume.connect(context.destination)
+  oscillator.start(start)
+  oscillator.stop(start + seconds)
+}
