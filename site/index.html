@@ -5,6 +5,7 @@
   <meta name="viewport" content="width=device-width, initial-scale=1">
   <title>Dumpling Pot Dice</title>
   <meta name="description" content="A dice game that keeps boiling. Scoop numbered dumplings into bowls before they burst.">
+  <link rel="icon" href="/icon.svg">
   %SCRIPTS%
   %STYLES%
 </head>

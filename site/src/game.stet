@@ -16,7 +16,7 @@ pub var meal = display_meal()
 pub var layout = window_layout()
 pub var is_new_best = false
 
-// The seconds for which the pot has boiled, which every animation goes by.
+// The seconds for which the pot has boiled, which the bubbles and the steam go by.
 pub var time = 0.0
 
 pub var playing_out = List<Effect>()

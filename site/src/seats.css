@@ -33,7 +33,7 @@
 .outlook {
   padding: 0.15em 0.5em;
   border-radius: 0.8em;
-  font-size: 0.85em;
+  font-size: max(11px, 0.85em);
 }
 
 .offered .outlook { background: var(--cloth); color: var(--cream) }

@@ -27,6 +27,7 @@ pub view Stage() {
       on.pointermove={hand.move(event)}
       on.pointerup={hand.release(event)}
       on.pointercancel={hand.cancel(event)}
+      on.contextmenu={event.prevent_default()}
       on.pointerleave={hand.leave()}
     ></canvas>
     if not @is_table_laid {
@@ -58,17 +59,21 @@ fn run(canvas: HTMLCanvasElement) {
     hand.advance(step)
     game.advance(step, hand.aim)
     match_screen(canvas)
-    frame = Scene {
-      layout: game.layout,
-      time: game.time,
-      is_table_laid: @is_table_laid,
-      ladle_at: hand.ladle_at,
-      is_dipped: hand.is_dipped,
-      effects: game.playing_out,
-      offered_to: hand.offered_to,
-    }
+    current_scene().paint(pen, game.meal)
+  }
+}
 
-    frame.paint(pen, game.meal)
+fn current_scene() -> Scene {
+  // Stopping the scene's clock stills the bubbles, the steam and the trembling.
+  is_calm = Window.matches_media("(prefers-reduced-motion: reduce)")
+  Scene {
+    layout: game.layout,
+    time: if is_calm { 1.0 } else { game.time },
+    is_table_laid: @is_table_laid,
+    ladle_at: hand.ladle_at,
+    is_dipped: hand.is_dipped,
+    offered_to: hand.offered_to,
+    effects: game.playing_out,
   }
 }
 

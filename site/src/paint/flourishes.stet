@@ -65,20 +65,27 @@ pub fn paint_feast(pen: Pen, serving: Serving, mouth: Vector, progress: F64) {
     takeoff = 0.45 + 0.04 * F64(number)
     flown = eased(progress, takeoff, takeoff + 0.2)
     at = spot(number).toward(mouth, flown)
-    if flown < 1.0 {
-      place(pen, at, scale: 0.78 - 0.6 * flown, () => dumplings.paint_morsel(pen, morsel))
-    }
+    if flown >= 1.0 { continue }
+
+    // One that scored nothing is drawn small.
+    is_used = serving.combinations.any(it => division.includes(it.places, number))
+    size = if is_used { 0.78 } else { 0.52 }
+    place(pen, at, scale: size * (1.0 - 0.75 * flown), () => dumplings.paint_morsel(pen, morsel))
   }
 }
 
 // A bowl has room for three combinations. The receipt's lines have the same colors, in seats.css.
 const ribbon_colors = ["#ff9ecb", "#7fd8ff", "#c3f25f"]
 
+// The ribbon bends through the middle, so that it never passes behind a dumpling that isn't on it.
 fn paint_ribbon(pen: Pen, places: Places, color: Str) {
-  members =
-    List.filled_by(bowl_size, number => number).filter(number => division.includes(places, number))
-  for number in members { disc(pen, spot(number), 33.0, color) }
-  pen.begin_path()
-  for number in members { pen.line_to(spot(number).x, spot(number).y) }
-  brush.stroke(pen, color, 14.0)
+  numbers = List.filled_by(bowl_size, number => number)
+  spots = numbers.filter(number => division.includes(places, number)).map(spot)
+  for at in spots { disc(pen, at, 32.0, color) }
+  for i in 1..spots.size {
+    pen.begin_path()
+    pen.move_to(spots[i - 1].x, spots[i - 1].y)
+    pen.quadratic_curve_to(0, 0, spots[i].x, spots[i].y)
+    brush.stroke(pen, color, 6.0)
+  }
 }

@@ -23,7 +23,7 @@ pub data Scene {
   ladle_at: Vector,
   is_dipped: Bool,
   offered_to: Guest,
-  effects: [Effect],
+  effects: List<Effect>,
 }
 
 // The pot and the placemats are large and never change, so they have a canvas of their own.
