@@ -45,9 +45,11 @@ pub spec fn Bowls.dumpling_count(self) -> Int { @unserved_count() + 6 * @served.
 // A bowl is served as soon as it's full, and what doesn't fit starts the guest's next one.
 pub fn Bowls.pour(edit self, guest: Guest, morsels: [Morsel]) {
   claim @dumpling_count() == old @dumpling_count() + morsels.size
+  claim every other: Guest { other == guest or @of(other) == (old self).of(other) }
 
   for poured, morsel in morsels {
     invariant @dumpling_count() == old @dumpling_count() + poured
+    invariant every other: Guest { other == guest or @of(other) == (old self).of(other) }
 
     @add(guest, morsel)
   }

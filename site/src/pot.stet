@@ -48,6 +48,11 @@ fn Floater.cooked(take self, step: Step, heat: Heat) -> Floater {
 }
 
 pub fn Pot.stir(edit self, step: Step) {
+  claim @floaters.size == old @floaters.size
+  claim every i, before in old @floaters {
+    identical(@floaters[i], Floater { ..before, position: @floaters[i].position })
+  }
+
   seconds = F64(step) / 1000.0
   @seconds += seconds
   drifters = @floaters.map(floater => floater.drifter())
@@ -69,6 +74,9 @@ fn Floater.is_beneath(self, ladle: Vector?) -> Bool {
 pub fn Pot.highlight(edit self, ladle: Vector?) {
   claim every floater in @floaters { floater.is_highlighted == floater.is_beneath(ladle) }
 
+  // Nobody is handed a dumpling whose number they couldn't see.
+  claim every floater in @floaters { not floater.is_highlighted or floater.dumpling.stage != :under }
+
   for edit floater in @floaters { floater.is_highlighted = floater.is_beneath(ladle) }
 }
 
@@ -79,7 +87,8 @@ pub fn Pot.highlighted(self) -> List<Morsel> {
 // This isn't told where the ladle is. It goes by the same marks as the picture does, so a pointer
 // that has moved since the last frame can't change what's taken.
 pub fn Pot.scoop(edit self) -> List<Morsel> {
-  claim result == old @highlighted()
+  spec marked = (old @floaters).filter(floater => floater.is_highlighted)
+  claim result == marked.map(floater => floater.dumpling.morsel())
   claim identical(@floaters, (old @floaters).filter(floater => not floater.is_highlighted))
   claim @floaters.size + result.size == old @floaters.size
 

@@ -19,6 +19,28 @@ fn first_split(player: Player) -> Floater? {
   player.twin.pot.floaters.first_where(it => it.dumpling.stage == :split)
 }
 
+// Each number has its own ink, so this looks for one along a line through the dumpling's middle.
+fn drawn_face(player: Player, floater: Floater) -> Int? {
+  inks = [0x2b2b33, 0x1663c7, 0x14803c, 0xc25200, 0x7d35c4, 0xd0164f]
+  for x in -10..=10 {
+    color = player.color_at(floater.position + xy(F64(x), 8.0))
+    if inks.find(color.r * 0x10000 + color.g * 0x100 + color.b) is some(i) { return i + 1 }
+  }
+
+  none
+}
+
+test "each dumpling that's up is drawn with its own number, and one that's under has none" {
+  set_time_limit(5m)
+  var player = sit_down()
+  player.boil(80)
+  for floater in player.twin.pot.floaters {
+    dumpling = floater.dumpling
+    expected: Int? = if dumpling.is_up() { dumpling.morsel().face } else { none }
+    expect drawn_face(player, floater) == expected
+  }
+}
+
 test "the canvas shows a split seam in every frame until the burst, even under the ladle's rim" {
   set_time_limit(5m)
   var player = sit_down(), frames_with_seam = 0
