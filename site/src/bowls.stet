@@ -47,12 +47,7 @@ pub fn Bowls.pour(edit self, guest: Guest, morsels: [Morsel]) {
   claim @dumpling_count() == old @dumpling_count() + morsels.size
   claim every other: Guest { other == guest or @of(other) == (old self).of(other) }
 
-  for poured, morsel in morsels {
-    invariant @dumpling_count() == old @dumpling_count() + poured
-    invariant every other: Guest { other == guest or @of(other) == (old self).of(other) }
-
-    @add(guest, morsel)
-  }
+  for morsel in morsels { @add(guest, morsel) }
 }
 
 fn Bowls.add(edit self, guest: Guest, morsel: Morsel) {
