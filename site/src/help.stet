@@ -1,6 +1,6 @@
 // The full rules. The prices come from the same table that scores the bowls.
-import extra/data_table
 import fields
+import extra/data_table
 import widgets/dialog
 import widgets/shortcuts
 import ./chips { Chips }

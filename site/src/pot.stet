@@ -75,7 +75,9 @@ pub fn Pot.highlight(edit self, ladle: Vector?) {
   claim every floater in @floaters { floater.is_highlighted == floater.is_beneath(ladle) }
 
   // Nobody is handed a dumpling whose number they couldn't see.
-  claim every floater in @floaters { not floater.is_highlighted or floater.dumpling.stage != :under }
+  claim every floater in @floaters {
+    not floater.is_highlighted or floater.dumpling.stage != :under
+  }
 
   for edit floater in @floaters { floater.is_highlighted = floater.is_beneath(ladle) }
 }

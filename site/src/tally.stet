@@ -1,6 +1,6 @@
 // The bill at the end of a meal.
-import extra/data_table
 import fields
+import extra/data_table
 import widgets/dialog
 import ./bowls { Serving }
 import ./chips { Chips }
