@@ -5,6 +5,7 @@ import ./bowls { Guest }
 import ./dumpling { Heat }
 import ./layout { Layout }
 import ./meal { Meal }
+import ./pot { Floater }
 import ./vector { Vector, polar, xy }
 
 // After 80 frames, these places have 6, 6, 3 and 5, 2 and 6, 5, 2, with one star each.
@@ -49,11 +50,17 @@ pub fn Player.hint(self) -> Text { @tab.texts(css(".hint")).join("") }
 
 // The numbers of the dumplings that have the highlight's color around them, on the canvas itself.
 pub fn Player.glowing(self) -> List<Int> {
-  sides = List.filled_by(12, i => polar(40.0, F64(i) * tau / 12.0))
   @twin.pot.floaters
-    .filter(floater => sides.count(side => is_mint(@color_at(floater.position + side))) >= 4)
+    .filter(floater => @own_edge(floater).any(point => is_mint(@color_at(point))))
     .map(floater => floater.dumpling.morsel().face)
     .sorted()
+}
+
+// Points around a dumpling that no neighbor's highlight could reach.
+fn Player.own_edge(self, floater: Floater) -> List<Vector> {
+  neighbors = @twin.pot.floaters.filter(it => it.id != floater.id and it.dumpling.is_up())
+  List.filled_by(12, i => floater.position + polar(40.0, F64(i) * tau / 12.0))
+    .filter(point => neighbors.all(it => it.position.distance_to(point) > 56.0))
 }
 
 // The highlight is darker where a dumpling's shadow falls on it.
