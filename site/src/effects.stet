@@ -16,6 +16,10 @@ table duration(happening: Happening) -> F64 {
 // This goes from 0 to 1.
 pub fn Effect.progress(self) -> F64 { @seconds / duration(@happening) }
 
+pub fn Effect.is_feast_for(self, guest: Guest) -> Bool {
+  @happening is :feast(serving) and serving.guest == guest
+}
+
 pub fn age(edit effects: List<Effect>, seconds: F64) {
   for edit effect in effects { effect.seconds += seconds }
   effects.retain(effect => effect.progress() < 1.0)

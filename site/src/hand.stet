@@ -16,7 +16,7 @@ var pointing_at: Vector? = none
 // How fast the arrow keys are moving it, in units a millisecond.
 var key_speed = 0.0
 
-// The ladle rests beside this guest's bowl.
+// The guest whose bowl was last pointed at.
 pub var offered_to = Guest.fox
 
 // Where the ladle is drawn on the stage.
@@ -110,10 +110,17 @@ pub fn tip(guest: Guest) {
   game.tip(guest)
 }
 
+// The ladle makes room for a receipt.
+fn resting_beside() -> Guest {
+  served = game.just_served.first() else return @offered_to
+  if served.guest == :frog { :panda } else { :frog }
+}
+
 // Over the pot the ladle never lags, since it has to agree with the highlight.
 pub fn advance(step: Step) {
   @ladle_at = match @aim {
     some(point) => game.layout.pot() + point
-    none => @ladle_at.toward(game.layout.ladle_rest(@offered_to), 1.0 - (F64(step) / -60.0).exp())
+    none =>
+      @ladle_at.toward(game.layout.ladle_rest(resting_beside()), 1.0 - (F64(step) / -60.0).exp())
   }
 }

@@ -59,7 +59,8 @@ pub fn Player.glowing(self) -> List<Int> {
 // Points around a dumpling that no neighbor's highlight could reach.
 fn Player.own_edge(self, floater: Floater) -> List<Vector> {
   neighbors = @twin.pot.floaters.filter(it => it.id != floater.id and it.dumpling.is_up())
-  List.filled_by(12, i => floater.position + polar(40.0, F64(i) * tau / 12.0))
+  List
+    .filled_by(12, i => floater.position + polar(40.0, F64(i) * tau / 12.0))
     .filter(point => neighbors.all(it => it.position.distance_to(point) > 56.0))
 }
 

@@ -17,6 +17,9 @@ pub view Seat(guest: Guest) {
   live contents = words.numbers(@all_bowls.of(guest))
   live total = combinations.total(@all_bowls.of(guest))
 
+  // The next bowl's total would look wrong on top of the one that's being eaten.
+  live is_eating = game.playing_out.any(effect => effect.is_feast_for(guest))
+
   <button
     id={guest.name}
     class="plain seat"
@@ -35,7 +38,7 @@ pub view Seat(guest: Guest) {
       <b>"{words.family_name(guest.favorite)} ×2"</b>
       <span class="outlook">{@outlook}</span>
     </span>
-    if @total > 0 { <span class="sum"><small>"total "</small>{@total}</span> }
+    if @total > 0 and not @is_eating { <span class="sum"><small>"total "</small>{@total}</span> }
     <kbd aria-hidden="true">{Int(guest) + 1}</kbd>
   </button>
 }

@@ -38,7 +38,9 @@ test "a bowl fills, scores what it offered, and keeps what didn't fit" {
   expect player.tab.has_text(css("#panda"), "Panda has 2, 5.")
   expect player.tab.texts(css(".receipt strong")) == ["+30"]
   expect player.tab.texts(css(".receipt li")).sorted() == ["Three alike 24", "Total of 10 6"]
+  expect player.tab.texts(css(".sum")) == []
   player.boil(50)
+  expect player.tab.texts(css(".sum")) == ["total 7"]
   expect drawn_counts(player) == [2, 0, 0]
 }
 

@@ -104,10 +104,7 @@ fn Scene.paint_seat(self, pen: Pen, meal: Meal, guest: Guest) {
 }
 
 fn Scene.mood_of(self, guest: Guest, meal: Meal) -> Mood {
-  for effect in @effects {
-    if effect.happening is :feast(serving) and serving.guest == guest { return :eating }
-  }
-
+  if @effects.any(effect => effect.is_feast_for(guest)) { return :eating }
   if guest == @offered_to and not meal.ladle.is_empty() { :hungry } else { :waiting }
 }
 
