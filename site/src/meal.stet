@@ -48,6 +48,9 @@ pub fn Meal.advance(edit self, step: Step, aim: Vector?) -> List<Floater> {
     any before in old @pot.floaters { before.id == burst.id and before.dumpling.has_warned(step) }
   }
 
+  // The marks are true of the pot as this frame leaves it, which is how it will be painted.
+  claim @pot.is_marked_for(if @ladle.is_empty() { aim } else { none })
+
   // Whatever has been scooped is safe from the heat.
   claim identical(@ladle, old @ladle) and identical(@bowls, old @bowls)
 
@@ -69,8 +72,10 @@ fn Meal.top_up(edit self, step: Step) {
 }
 
 pub fn Meal.scoop(edit self) {
-  claim @ladle == old @ladle + old @pot.highlighted()
+  spec marked = (old @pot.floaters).filter(floater => floater.is_highlighted)
+  claim @ladle == old @ladle + marked.map(floater => floater.dumpling.morsel())
   claim identical(@pot.floaters, (old @pot.floaters).filter(floater => not floater.is_highlighted))
+  claim identical(self, Meal { ..old self, pot: @pot, ladle: @ladle })
 
   @ladle.append(@pot.scoop())
 }

@@ -11,6 +11,10 @@ pub data Floater { id: Int, dumpling: Dumpling, position: Vector, is_highlighted
 
 pub type Pot { pub readonly floaters: List<Floater> = [], added: Int = 0, seconds: F64 = 0.0 }
   claim every floater in @floaters { floater.dumpling.stage != :burst }
+  // Nobody is handed a dumpling whose number they couldn't see.
+  claim every floater in @floaters {
+    not floater.is_highlighted or floater.dumpling.stage != :under
+  }
 
 pub fn Pot.new() -> Pot { Pot {} }
 
@@ -44,6 +48,7 @@ pub fn Pot.cook(edit self, step: Step, heat: Heat) -> List<Floater> {
 
 fn Floater.cooked(take self, step: Step, heat: Heat) -> Floater {
   @dumpling.cook(step, heat)
+  if not @dumpling.is_up() { @is_highlighted = false }
   self
 }
 
@@ -71,12 +76,20 @@ fn Floater.is_beneath(self, ladle: Vector?) -> Bool {
   ladle is some(middle) and @dumpling.is_up() and @position.distance_to(middle) <= ladle_radius
 }
 
-pub fn Pot.highlight(edit self, ladle: Vector?) {
-  claim every floater in @floaters { floater.is_highlighted == floater.is_beneath(ladle) }
+// The marks are on all the dumplings that are up and inside the rim, and on no others. This doesn't
+// call is_beneath, so that it can catch a slip there.
+pub spec fn Pot.is_marked_for(self, ladle: Vector?) -> Bool {
+  every floater in @floaters {
+    is_inside = ladle is some(middle) and floater.position.distance_to(middle) <= ladle_radius
+    floater.is_highlighted == (is_inside and floater.dumpling.stage is :afloat | :split)
+  }
+}
 
-  // Nobody is handed a dumpling whose number they couldn't see.
-  claim every floater in @floaters {
-    not floater.is_highlighted or floater.dumpling.stage != :under
+pub fn Pot.highlight(edit self, ladle: Vector?) {
+  claim @is_marked_for(ladle)
+  claim @floaters.size == old @floaters.size
+  claim every i, before in old @floaters {
+    identical(@floaters[i], Floater { ..before, is_highlighted: @floaters[i].is_highlighted })
   }
 
   for edit floater in @floaters { floater.is_highlighted = floater.is_beneath(ladle) }

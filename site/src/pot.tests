@@ -45,6 +45,17 @@ test "the highlight leaves with the ladle" {
   expect pot.scoop() == []
 }
 
+test "a dumpling loses its highlight as it sinks" {
+  var pot = Pot { floaters: [surfaced(1, xy(0.0, 0.0))] }
+  pot.highlight(xy(0.0, 0.0))
+  while pot.floaters[0].dumpling.is_up() {
+    expect faces(pot.highlighted()) == [1]
+    _ = pot.cook(50, :boil)
+  }
+
+  expect pot.scoop() == []
+}
+
 test "dumplings stay in a crowded pot, and a split one is never covered by another" {
   var rng = random.new(each(0..4)), pot = Pot(), burst = 0
   heat = each(Heat.simmer, Heat.furious)
