@@ -42,16 +42,31 @@ pub fn Bowls.unserved_count(self) -> Int { @of(:panda).size + @of(:fox).size + @
 
 pub spec fn Bowls.dumpling_count(self) -> Int { @unserved_count() + 6 * @served.size }
 
+// These are the bowls from `before`, with just these dumplings added, in order, for this guest.
+pub spec fn Bowls.follow_pouring(self, before: Bowls, guest: Guest, morsels: [Morsel]) -> Bool {
+  if @served.size < before.served.size { return false }
+  newly_served = @served[before.served.size..]
+  identical(@served[..before.served.size], before.served[..])
+    and every serving in newly_served { serving.guest == guest }
+    and newly_served.flat_map(serving => serving.morsels) + @of(guest) == before.of(guest) + morsels
+    and every other: Guest { other == guest or @of(other) == before.of(other) }
+}
+
 // A bowl is served as soon as it's full, and what doesn't fit starts the guest's next one.
 pub fn Bowls.pour(edit self, guest: Guest, morsels: [Morsel]) {
   claim @dumpling_count() == old @dumpling_count() + morsels.size
-  claim every other: Guest { other == guest or @of(other) == (old self).of(other) }
+  claim @follow_pouring(old self, guest, morsels)
 
-  for morsel in morsels { @add(guest, morsel) }
+  for poured, morsel in morsels {
+    invariant @follow_pouring(old self, guest, morsels[..poured])
+
+    @add(guest, morsel)
+  }
 }
 
 fn Bowls.add(edit self, guest: Guest, morsel: Morsel) {
   claim @dumpling_count() == old @dumpling_count() + 1
+  claim @follow_pouring(old self, guest, [morsel])
 
   edit bowl = @waiting[Int(guest)]
   bowl.push(morsel)

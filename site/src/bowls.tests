@@ -20,6 +20,18 @@ test "what doesn't fit starts the same guest's next bowl, and may fill that too"
   expect bowls.of(:panda) == plain([4])
 }
 
+test "stars go into the bowl with their dumplings, and are paid for" {
+  var bowls = Bowls()
+  fours = [Morsel { face: 4, stars: 5 }, Morsel { face: 4, stars: 2 }]
+  ones = [Morsel { face: 1, stars: 3 }, Morsel { face: 1, stars: 4 }]
+  bowls.pour(:panda, fours + plain([6, 6, 6]))
+  bowls.pour(:panda, ones)
+
+  // Panda pays 7 × 2 × 2 for the pair, and 3 × 4 × 2 for the sixes.
+  expect bowls.points() == 52
+  expect bowls.of(:panda) == [Morsel { face: 1, stars: 4 }]
+}
+
 test "the points that are offered are the points that are scored" (
   pours: List<(Guest, List<Morsel>)>,
 ) {

@@ -81,7 +81,8 @@ pub fn Meal.scoop(edit self) {
 }
 
 pub fn Meal.tip(edit self, guest: Guest) {
-  claim @ladle.is_empty()
+  claim @bowls.follow_pouring(old @bowls, guest, old @ladle)
+  claim identical(self, Meal { ..old self, ladle: [], bowls: @bowls })
 
   @bowls.pour(guest, @ladle)
   @ladle.clear()
