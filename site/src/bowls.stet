@@ -36,7 +36,11 @@ pub fn Bowls.new() -> Bowls { Bowls {} }
 
 pub fn Bowls.of(self, guest: Guest) -> [Morsel] { @waiting[Int(guest)] }
 
-pub fn Bowls.points(self) -> Int { @served.sum(serving => serving.points()) }
+pub fn Bowls.points(self) -> Int {
+  claim result == @served.sum(serving => division.worth(serving.combinations))
+
+  @served.sum(serving => serving.points())
+}
 
 pub fn Bowls.unserved_count(self) -> Int { @of(:panda).size + @of(:fox).size + @of(:frog).size }
 

@@ -13,7 +13,17 @@ pub fn includes(places: Places, place: Int) -> Bool {
   0 <= place < bowl_size and ((places >> place) & 1) == 1
 }
 
+// Two sets have a bit in common just when they have a place in common.
+pub proof fn overlap_by_place(one: Places, other: Places) {
+  claim ((one & other) != 0)
+    == any place in 0..6 { includes(one, place) and includes(other, place) }
+}
+
 pub fn morsels_at(bowl: [Morsel], places: Places) -> List<Morsel> {
+  // Each place gives its own dumpling, once, so places that don't overlap share no dumpling.
+  spec chosen = range_list(0, bowl.size).filter(place => includes(places, place))
+  claim result == chosen.map(place => bowl[place])
+
   var found = List<Morsel>()
   for place, morsel in bowl {
     if includes(places, place) { found.push(morsel) }
