@@ -42,18 +42,22 @@ pub spec fn Dumpling.has_warned(self, step: Step) -> Bool {
   @stage == :split and @time_in_stage + step >= 2000
 }
 
-pub fn Dumpling.cook(edit self, step: Step, heat: Heat) {
-  claim if @stage == :burst { old @stage == :burst or (old self).has_warned(step) }
-
-  // The clock that has_warned reads is honest. It starts at zero, and runs no faster than the game.
-  claim @time_in_stage == if @stage == old @stage { old @time_in_stage + step } else { 0 }
+// This is the dumpling from `before`, just one step later.
+pub spec fn Dumpling.follows(self, before: Dumpling, step: Step) -> Bool {
+  // The clock that has_warned reads starts at zero, and runs no faster than the game.
+  is_clock_honest = @time_in_stage
+    == if @stage == before.stage { before.time_in_stage + step } else { 0 }
 
   // It keeps its number while it's up, and comes back with one more star.
-  claim if old @is_up() and @stage == :under {
-    @stars == old @stars + 1
-  } else {
-    @morsel() == old @morsel()
-  }
+  has_dived = before.stage == :afloat and @stage == :under
+  is_worth_right = if has_dived { @stars == before.stars + 1 } else { @morsel() == before.morsel() }
+  is_seam_kept = before.stage != :split or @stage is :split | :burst
+  is_clock_honest and is_worth_right and is_seam_kept
+}
+
+pub fn Dumpling.cook(edit self, step: Step, heat: Heat) {
+  claim if @stage == :burst { old @stage == :burst or (old self).has_warned(step) }
+  claim @follows(old self, step)
 
   @time_in_stage += step
   is_last_rise = @stars == @rolls.size

@@ -34,7 +34,12 @@ pub fn Meal.new(seed: Int, heat: Heat) -> Meal {
 
 pub fn Meal.left_to_cook(self) -> Int { @tray.size + @pot.floaters.size }
 
-pub fn Meal.is_over(self) -> Bool { @left_to_cook() == 0 and @ladle.is_empty() }
+pub fn Meal.is_over(self) -> Bool {
+  // The tally accounts for every dumpling.
+  claim result == (@bowls.dumpling_count() + @burst_skins == 96)
+
+  @left_to_cook() == 0 and @ladle.is_empty()
+}
 
 // What's in the ladle, or else what would be if it were released now.
 pub fn Meal.on_offer(self) -> List<Morsel> {
@@ -46,6 +51,16 @@ pub fn Meal.advance(edit self, step: Step, aim: Vector?) -> List<Floater> {
   claim @burst_skins == old @burst_skins + result.size
   claim every burst in result {
     any before in old @pot.floaters { before.id == burst.id and before.dumpling.has_warned(step) }
+  }
+
+  // Each dumpling that shows has cooked for this step and no longer, so no warning is cut short.
+  claim every after in @pot.floaters {
+    after.dumpling.stage == :under or after.follows_one_of(old @pot.floaters, step)
+  }
+
+  // None leaves the pot without a warning, whether or not it's reported as burst.
+  claim every before in old @pot.floaters {
+    before.dumpling.has_warned(step) or any after in @pot.floaters { after.id == before.id }
   }
 
   // The marks are true of the pot as this frame leaves it, which is how it will be painted.

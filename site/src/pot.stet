@@ -11,6 +11,10 @@ pub data Floater { id: Int, dumpling: Dumpling, position: Vector, is_highlighted
 
 pub type Pot { pub readonly floaters: List<Floater> = [], added: Int = 0, seconds: F64 = 0.0 }
   claim every floater in @floaters { floater.dumpling.stage != :burst }
+  // Claims follow a dumpling by its id, so one dumpling's warning can't stand in for another's.
+  claim every later, floater in @floaters {
+    floater.id < @added and every earlier in 0..later { @floaters[earlier].id != floater.id }
+  }
   // Nobody is handed a dumpling whose number they couldn't see.
   claim every floater in @floaters {
     not floater.is_highlighted or floater.dumpling.stage != :under
@@ -27,6 +31,12 @@ pub fn Pot.add(edit self, take dumpling: Dumpling) {
   @added += 1
 }
 
+pub spec fn Floater.follows_one_of(self, earlier: [Floater], step: Step) -> Bool {
+  any before in earlier {
+    before.id == @id and @dumpling.follows(before.dumpling, step)
+  }
+}
+
 // Cooks everything for one step, and takes out and returns whatever burst.
 pub fn Pot.cook(edit self, step: Step, heat: Heat) -> List<Floater> {
   claim every burst in result {
@@ -39,6 +49,7 @@ pub fn Pot.cook(edit self, step: Step, heat: Heat) -> List<Floater> {
   }
 
   claim @floaters.size + result.size == old @floaters.size
+  claim every after in @floaters { after.follows_one_of(old @floaters, step) }
 
   cooked = @floaters.map(floater => floater.cooked(step, heat))
   proof filters_add_up(cooked)
