@@ -4,11 +4,19 @@ import ./game
 import ./hand
 import ./help { Help }
 import ./keyboard
+import ./meal { Meal }
 import ./pause { Paused }
 import ./sound
 import ./stage { Stage }
 import ./tally { Tally }
 import ./words
+
+// Only the frame loop cooks the meal or marks its dumplings, and it paints each step that it takes.
+// So no handler can change what glows. The welcome card's pot is cooked ahead, and is never played.
+claim never uses Meal.advance except [stage.run, game.display_meal]
+
+// The ladle scoops only when it's released.
+claim never uses Meal.scoop except [hand.release, hand.release_key]
 
 var is_help_open = false
 

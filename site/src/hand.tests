@@ -1,6 +1,6 @@
 import test_tabs { css }
 import ./layout { Layout }
-import ./player { lower_right, middle, sit_down }
+import ./player { Player, lower_right, middle, sit_down }
 
 with test_tabs
 
@@ -20,6 +20,52 @@ test "the ladle takes the dumplings that are highlighted on the canvas" {
   expect player.glowing() == [2, 5]
   player.tab.pointer_up()
   expect player.hint() == "Choose a bowl for 2, 5"
+}
+
+// A click, a tap and a key's press each go down and up with no frame in between.
+test "a release takes what glowed in the last frame, though the pointer has moved since" {
+  set_time_limit(3m)
+  var player = sit_down()
+  player.tab.press("space")
+  player.boil(80)
+  expect player.glowing() == [3, 6, 6]
+
+  // These land in the middle of the canvas, which is at the edge of the pot.
+  if each(true, false) { player.tab.click(css("#play")) } else { player.tab.tap(css("#play")) }
+  expect player.hint() == "Choose a bowl for 3, 6, 6"
+}
+
+test "a release takes nothing if it comes before anything has glowed" {
+  set_time_limit(3m)
+  var player = sit_down()
+  player.boil(80)
+  expect player.glowing() == []
+
+  // Space brings the ladle to the middle of the pot.
+  player.tab.press("space")
+  expect player.hint() == "Press and let go to scoop 3, 6, 6"
+  player.tab.press("space")
+  expect player.hint() == "Choose a bowl for 3, 6, 6"
+}
+
+// A wait ends with an extra frame, which would hide a picture that lags. `always` sees each frame.
+test "a dumpling glows from the very frame in which the ladle would take it" {
+  set_time_limit(3m)
+  var player = sit_down()
+  player.point_at(middle)
+  var ahead = copy player.twin, frames = 0
+  while ahead.pot.highlighted().is_empty() {
+    _ = ahead.advance(50, middle)
+    frames += 1
+  }
+
+  player.boil(frames - 1)
+  watcher = Player { ..player, twin: ahead }
+  always(
+    () => watcher.glowing().is_empty() == (watcher.hint() == "Move the ladle over some dumplings"),
+    () => player.boil(1),
+  )
+  expect player.glowing() == [6]
 }
 
 test "a loaded ladle takes no more" {

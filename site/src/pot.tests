@@ -27,7 +27,6 @@ test "the ladle takes all that's afloat inside its rim, and nothing that's under
   expect pot.scoop() == []
 }
 
-// A page test can't try this, since its tab draws a frame after every move of the pointer.
 test "what's taken is what was highlighted, even if things have moved since" {
   var pot = Pot { floaters: [surfaced(1, xy(0.0, 0.0)), surfaced(2, xy(200.0, 0.0))] }
   pot.highlight(xy(0.0, 0.0))
