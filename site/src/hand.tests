@@ -22,6 +22,19 @@ test "the ladle takes the dumplings that are highlighted on the canvas" {
   expect player.hint() == "Choose a bowl for 2, 5"
 }
 
+test "a split dumpling glows only beneath the ladle, and is taken with its neighbors" {
+  set_time_limit(3m)
+  var player = sit_down(heat: :furious)
+  split = player.boil_until_split()
+  expect split.dumpling.morsel().face == 6
+  expect player.glowing() == []
+  player.point_at(split.position)
+  player.tab.pointer_down()
+  expect player.glowing() == [2, 4, 6, 6]
+  player.tab.pointer_up()
+  expect player.hint() == "Choose a bowl for 2, 4, 6, 6"
+}
+
 // A click, a tap and a key's press each go down and up with no frame in between.
 test "a release takes what glowed in the last frame, though the pointer has moved since" {
   set_time_limit(3m)
@@ -53,12 +66,7 @@ test "a dumpling glows from the very frame in which the ladle would take it" {
   set_time_limit(3m)
   var player = sit_down()
   player.point_at(middle)
-  var ahead = copy player.twin, frames = 0
-  while ahead.pot.highlighted().is_empty() {
-    _ = ahead.advance(50, middle)
-    frames += 1
-  }
-
+  (frames, ahead) = player.look_ahead(meal => not meal.pot.highlighted().is_empty(), aim: middle)
   player.boil(frames - 1)
   watcher = Player { ..player, twin: ahead }
   always(

@@ -31,6 +31,28 @@ pub fn Player.boil(edit self, frames: Int) {
   for _ in 0..frames { _ = @twin.advance(50, none) }
 }
 
+// How many frames it will take for the meal to be ready, and the meal as it will be then.
+pub fn Player.look_ahead(self, is_ready: fn(Meal) -> Bool, aim: Vector? = none) -> (Int, Meal) {
+  var ahead = @twin, frames = 0
+  while not is_ready(ahead) {
+    if ahead.is_over() { panic("the meal ended before it was ready") }
+    _ = ahead.advance(50, aim)
+    frames += 1
+  }
+
+  (frames, ahead)
+}
+
+// Boils until the frame in which a seam first splits, and returns that dumpling.
+pub fn Player.boil_until_split(edit self) -> Floater {
+  @boil(@look_ahead(meal => first_split(meal) is not none).0)
+  first_split(@twin) else panic("one has just split")
+}
+
+fn first_split(meal: Meal) -> Floater? {
+  meal.pot.floaters.first_where(it => it.dumpling.stage == :split)
+}
+
 // The canvas's pixel for a point in the pot.
 pub fn Player.pixel(self, point: Vector) -> Vector { (@layout.pot() + point) * @scale }
 
@@ -60,9 +82,12 @@ pub fn Player.glowing(self) -> List<Int> {
 fn Player.own_edge(self, floater: Floater) -> List<Vector> {
   neighbors = @twin.pot.floaters.filter(it => it.id != floater.id and it.dumpling.is_up())
   List
-    .filled_by(12, i => floater.position + polar(40.0, F64(i) * tau / 12.0))
-    .filter(point => neighbors.all(it => it.position.distance_to(point) > 56.0))
+    .filled_by(12, i => floater.position + polar(edge_radius(floater), F64(i) * tau / 12.0))
+    .filter(point => neighbors.all(it => it.position.distance_to(point) > edge_radius(it) + 16.0))
 }
+
+// A split dumpling's highlight shows outside its fuse.
+fn edge_radius(floater: Floater) -> F64 { if floater.dumpling.stage == :split { 50.0 } else { 40.0 } }
 
 // The highlight is darker where a dumpling's shadow falls on it.
 fn is_mint(color: TestColor) -> Bool { color.r < 110 and color.g > 160 and color.b > 135 }
