@@ -17,6 +17,7 @@ test "the help lists the prices, and holds the meal while it's open" with test_t
   tab.click("How to play")
   expect tab.texts(css("tbody td:last-child")).join(" ") == "2 4 6 8 10 3 4 5 8 2 4"
   expect tab.texts(css("tbody tr"))[6] == "Run of four 2 3 4 5 4"
+  expect tab.texts(css(".example .chips")) == ["4 ★★ 4 ★★★"]
   expect tab.has_text(css(".example"), "it pays 10, or 20 from Panda.")
   expect tab.bounding_box(css("table")).width < tab.bounding_box(css("dialog")).width - 24.0
   test_tabs.wait(4s)

@@ -1,7 +1,8 @@
-import test_tabs
+import test_tabs { css }
+import ./paint/tableware
 import ./player { Player, sit_down }
 import ./pot { Floater }
-import ./vector { xy }
+import ./vector { Vector, xy }
 
 with test_tabs
 
@@ -20,14 +21,33 @@ fn first_split(player: Player) -> Floater? {
 }
 
 // Each number has its own ink, so this looks for one along a line through the dumpling's middle.
-fn drawn_face(player: Player, floater: Floater) -> Int? {
+fn drawn_face(player: Player, at: Vector) -> Int? {
   inks = [0x2b2b33, 0x1663c7, 0x14803c, 0xc25200, 0x7d35c4, 0xd0164f]
   for x in -10..=10 {
-    color = player.color_at(floater.position + xy(F64(x), 8.0))
+    color = player.color_at(at + xy(F64(x), 8.0))
     if inks.find(color.r * 0x10000 + color.g * 0x100 + color.b) is some(i) { return i + 1 }
   }
 
   none
+}
+
+// Counts the patches of gold along a dumpling's sash.
+fn drawn_stars(player: Player, at: Vector, scale: F64) -> Int {
+  var stars = 0, was_gold = false
+  for x in -30..=30 {
+    color = player.color_at(at + xy(F64(x), 30.0) * scale)
+    is_gold = (color.r, color.g, color.b) == (0xff, 0xd8, 0x4a)
+    if is_gold and not was_gold { stars += 1 }
+    was_gold = is_gold
+  }
+
+  stars
+}
+
+// The number and the stars that the canvas shows there, as in "4***".
+fn drawn_dumpling(player: Player, at: Vector, scale: F64 = 1.0) -> Text {
+  face = drawn_face(player, at) else return "nothing"
+  "{face}{"*".repeat(drawn_stars(player, at, scale))}"
 }
 
 test "each dumpling that's up is drawn with its own number, and one that's under has none" {
@@ -37,8 +57,35 @@ test "each dumpling that's up is drawn with its own number, and one that's under
   for floater in player.twin.pot.floaters {
     dumpling = floater.dumpling
     expected: Int? = if dumpling.is_up() { dumpling.morsel().face } else { none }
-    expect drawn_face(player, floater) == expected
+    expect drawn_face(player, floater.position) == expected
   }
+}
+
+test "a dumpling is drawn with its own stars in the pot, in the ladle and in a bowl" {
+  set_time_limit(5m)
+  var player = sit_down(heat: :furious)
+  player.boil(345)
+
+  // Stars are too small to count on a coarse screen.
+  player.tab.resize(900, 600, pixel_ratio: 2.0)
+  (afloat, split) = ([8, 14, 19, 20, 23], [4, 18])
+  chosen = (afloat[..] + split).filter_map(id => find(player, id))
+  expect chosen.map(it => it.dumpling.stars) == [5, 4, 3, 2, 1, 5, 3]
+  expect chosen.map(it => drawn_dumpling(player, it.position))
+    == ["1*****", "4****", "4***", "1**", "6*", "3*****", "5***"]
+
+  player.scoop_at(xy(190.0, -95.0))
+  expect player.twin.ladle.map(it => (it.face, it.stars)) == [(5, 4), (4, 3)]
+  player.tab.hover(css("#fox"))
+  player.boil(10)
+  ladle = player.layout.ladle_rest(:fox) - player.layout.pot()
+  expect [-37.0, 37.0].map(y => drawn_dumpling(player, ladle + xy(0.0, y))) == ["5****", "4***"]
+
+  player.tip(:fox)
+  player.boil(10)
+  bowl = player.layout.bowl(:fox) - player.layout.pot()
+  expect [0, 1, 2].map(i => drawn_dumpling(player, bowl + tableware.spot(i), scale: 0.78))
+    == ["5****", "4***", "nothing"]
 }
 
 test "the canvas shows a split seam in every frame until the burst, even under the ladle's rim" {
