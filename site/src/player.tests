@@ -13,13 +13,16 @@ pub const middle = xy(0.0, 0.0)
 pub const lower_right = xy(160.0, 110.0)
 pub const lower_left = xy(-90.0, 160.0)
 
+// How long a player looks at the welcome card.
+pub const welcome_time = 100ms
+
 pub data Player { tab: BrowserTab, twin: Meal, layout: Layout, scale: F64 }
 
 pub fn sit_down(layout: Layout = :landscape, heat: Heat = :boil) -> Player {
   tab = open_tab("/?pot=7")
   if layout == :portrait { tab.resize(390, 800) } else { tab.resize(900, 600) }
   tab.set_frame_rate(20)
-  wait(100ms)
+  wait(welcome_time)
   tab.click(css("#{heat.name}"))
   tab.click("Start cooking")
   scale = tab.bounding_box(css("#play")).width / layout.width
@@ -49,7 +52,7 @@ pub fn Player.boil_until_split(edit self) -> Floater {
   first_split(@twin) else panic("one has just split")
 }
 
-fn first_split(meal: Meal) -> Floater? {
+pub fn first_split(meal: Meal) -> Floater? {
   meal.pot.floaters.first_where(it => it.dumpling.stage == :split)
 }
 

@@ -1,6 +1,6 @@
-import test_tabs { css }
+import test_tabs { TestColor, css, wait }
 import ./paint/tableware
-import ./player { Player, sit_down }
+import ./player { Player, first_split, sit_down, welcome_time }
 import ./pot { Floater }
 import ./vector { Vector, xy }
 
@@ -14,10 +14,6 @@ fn shows_seam(player: Player, floater: Floater) -> Bool {
 
 fn find(player: Player, id: Int) -> Floater? {
   player.twin.pot.floaters.first_where(it => it.id == id)
-}
-
-fn first_split(player: Player) -> Floater? {
-  player.twin.pot.floaters.first_where(it => it.dumpling.stage == :split)
 }
 
 // Each number has its own ink, so this looks for one along a line through the dumpling's middle.
@@ -92,13 +88,13 @@ test "the canvas shows a split seam in every frame until the burst, even under t
   set_time_limit(5m)
   var player = sit_down(), frames_with_seam = 0
   player.boil(270)
-  expect first_split(player) is none
-  while first_split(player) is none { player.boil(1) }
+  expect first_split(player.twin) is none
+  while first_split(player.twin) is none { player.boil(1) }
   for floater in player.twin.pot.floaters {
     if floater.dumpling.stage == :afloat { expect not shows_seam(player, floater) }
   }
 
-  doomed = first_split(player) else panic("one has just split")
+  doomed = first_split(player.twin) else panic("one has just split")
   player.point_at(doomed.position + xy(0.0, 58.0))
   while find(player, doomed.id) is some(floater) {
     expect shows_seam(player, floater)
@@ -109,4 +105,72 @@ test "the canvas shows a split seam in every frame until the burst, even under t
 
   expect frames_with_seam == 60
   expect player.scoreboard() == ["0", "95", "1"]
+}
+
+// However long a frame takes, the game moves on by at most 50 milliseconds.
+fn pass_frame(edit player: Player, milliseconds: Int) {
+  wait(Duration.from_ms(milliseconds))
+  _ = player.twin.advance(min(milliseconds, 50), none)
+}
+
+// Watches the first dumpling to split, in frames of this length, from just before its seam opens
+// until the page counts a burst. Returns how many frames showed the seam, which all of them must.
+fn frames_of_warning(edit player: Player, frame_ms: Int) -> Int {
+  (frames, ahead) = player.look_ahead(meal => first_split(meal) is not none)
+  doomed = first_split(ahead) else panic("one has just split")
+  player.boil(frames - 1)
+  expect not shows_seam(player, doomed)
+
+  // The tab's frames keep a beat from when it opened, and a wait that ends off it splits one in
+  // two.
+  open_ms = welcome_time.ms() + 50 * (frames - 1)
+  player.tab.set_frame_rate(1000 / frame_ms)
+  pass_frame(edit player, frame_ms - open_ms % frame_ms)
+  while first_split(player.twin) is none { pass_frame(edit player, frame_ms) }
+
+  var frames_with_seam = 0
+  while player.scoreboard() == ["0", "96", "0"] {
+    expect shows_seam(player, find(player, doomed.id) else panic("it should have burst by now"))
+    frames_with_seam += 1
+    pass_frame(edit player, frame_ms)
+  }
+
+  expect player.scoreboard() == ["0", "95", "1"]
+  frames_with_seam
+}
+
+test "with reduced motion, the seam still shows for two seconds at the highest heat" {
+  set_time_limit(5m)
+  var player = sit_down(layout: :portrait, heat: :furious)
+  player.tab.set_reduced_motion(true)
+  expect frames_of_warning(edit player, 50) == 40
+}
+
+test "frames that take a second each skip none of the seam's warning" {
+  set_time_limit(5m)
+  var player = sit_down(heat: :furious)
+  expect frames_of_warning(edit player, 1000) == 40
+}
+
+test "a fast screen doesn't shorten the seam's warning" {
+  set_time_limit(5m)
+  var player = sit_down(layout: :portrait, heat: :furious)
+  expect frames_of_warning(edit player, 10) == 200
+}
+
+// A guest's head sways, and nothing else passes behind its ears.
+fn foxs_ears(player: Player) -> List<TestColor> {
+  head = player.layout.head(:fox) - player.layout.pot()
+  List.filled_by(40, i => player.color_at(head + xy(10.0 + F64(i), -44.0)))
+}
+
+test "reduced motion stills the scenery" {
+  set_time_limit(3m)
+  var player = sit_down()
+  is_reduced = each(true, false)
+  player.tab.set_reduced_motion(is_reduced)
+  player.boil(1)
+  before = foxs_ears(player)
+  player.boil(20)
+  expect (foxs_ears(player) == before) == is_reduced
 }
