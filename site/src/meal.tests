@@ -1,3 +1,4 @@
+import ./currents { dumpling_radius, pot_radius }
 import ./vector { xy }
 
 fn boil_for(edit meal: Meal, milliseconds: Int, aim: Vector?) {
@@ -27,4 +28,49 @@ test "a loaded ladle highlights nothing, and the meal waits for it to be tipped"
   meal.tip(:frog)
   expect meal.is_over()
   expect meal.bowls.of(:frog).size == held and meal.burst_skins == 96 - held
+}
+
+// Only another split dumpling is ever painted over a seam.
+fn is_seam_clear(floater: Floater, pot: Pot) -> Bool {
+  seam = floater.position + xy(0.0, -22.0)
+  floater.dumpling.stage == :split and pot.floaters.all(other => {
+    other.id == floater.id
+      or other.dumpling.stage != :split
+      or other.position.distance_to(seam) > dumpling_radius
+  })
+}
+
+data Turn { frames_to_wait: u8, target: u8, guest: Guest }
+type Turns = List<Turn> where it.size <= 30
+
+// Boils for one frame, and adds up the time for which each dumpling's seam has been in the clear.
+fn watch_frame(edit meal: Meal, edit time_clear: Map<Int, Int>, step: Step, aim: Vector?) {
+  for floater in meal.pot.floaters {
+    expect floater.position.length() + dumpling_radius <= pot_radius
+    if is_seam_clear(floater, meal.pot) { time_clear.get_or_insert(floater.id, 0) += step }
+  }
+
+  // A shove can push two split dumplings together for a frame or two.
+  for burst in meal.advance(step, aim) { expect (time_clear.get(burst.id) else 0) >= 1900 }
+}
+
+test "however a meal is played, no seam is buried in the crowd, and the meal ends" (
+  seed: Int,
+  heat: Heat,
+  is_screen_slow: Bool,
+  turns: Turns,
+) {
+  set_time_limit(5m)
+  step: Step = if is_screen_slow { 50 } else { 17 }
+  var meal = Meal(seed, heat), time_clear = Map<Int, Int>()
+  for turn in turns {
+    for _ in 0..turn.frames_to_wait { watch_frame(edit meal, edit time_clear, step, none) }
+    aim = meal.pot.floaters.get(turn.target % 20)?.position
+    watch_frame(edit meal, edit time_clear, step, aim)
+    meal.scoop()
+    meal.tip(turn.guest)
+  }
+
+  for _ in 0..240_000 / step { watch_frame(edit meal, edit time_clear, step, none) }
+  expect meal.is_over()
 }

@@ -48,7 +48,7 @@ pub fn Scene.paint(self, pen: Pen, meal: Meal) {
   @paint_floaters(pen, meal, :afloat)
   if @is_table_laid { @paint_ladle(pen, meal) }
 
-  // These come last, so that nothing can hide a split seam.
+  // These come last, so that nothing else can hide a split seam.
   @paint_floaters(pen, meal, :split)
 }
 
