@@ -1,5 +1,5 @@
 import test_tabs { open_tab }
-import ./player { sit_down }
+import ./player { middle, sit_down }
 
 with test_tabs
 
@@ -18,4 +18,13 @@ test "pressing things at random never breaks the page" {
   player.boil(60)
   player.tab.set_frame_rate(2)
   player.tab.run_random_steps(60)
+}
+
+test "the number in the address chooses the dumplings, whatever its sign or size" {
+  set_time_limit(3m)
+  var player = sit_down(layout: :portrait, seed: each(0, -42, 20270108123456, Int.max_value()))
+  player.boil(80)
+  player.scoop_at(middle)
+  expect player.twin.ladle.size == 3
+  expect player.hint() == "Choose a bowl for {words.numbers(player.twin.ladle)}"
 }

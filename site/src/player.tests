@@ -18,15 +18,15 @@ pub const welcome_time = 100ms
 
 pub data Player { tab: BrowserTab, twin: Meal, layout: Layout, scale: F64 }
 
-pub fn sit_down(layout: Layout = :landscape, heat: Heat = :boil) -> Player {
-  tab = open_tab("/?pot=7")
+pub fn sit_down(layout: Layout = :landscape, heat: Heat = :boil, seed: Int = 7) -> Player {
+  tab = open_tab("/?pot={seed}")
   if layout == :portrait { tab.resize(390, 800) } else { tab.resize(900, 600) }
   tab.set_frame_rate(20)
   wait(welcome_time)
   tab.click(css("#{heat.name}"))
   tab.click("Start cooking")
   scale = tab.bounding_box(css("#play")).width / layout.width
-  Player { tab, twin: Meal(7, heat), layout, scale }
+  Player { tab, twin: Meal(seed, heat), layout, scale }
 }
 
 pub fn Player.boil(edit self, frames: Int) {
