@@ -8,18 +8,22 @@ fn surfaced(face: Face, position: Vector) -> Floater {
   Floater { id: face, dumpling, position }
 }
 
+// A pot's ids are all below the number of dumplings that it has been given.
+fn pot_of(take floaters: List<Floater>) -> Pot {
+  added = 1 + (floaters.map(floater => floater.id).max() else 0)
+  Pot { floaters, added }
+}
+
 fn faces(morsels: [Morsel]) -> List<Int> { morsels.map(morsel => morsel.face) }
 
 test "the ladle takes all that's afloat inside its rim, and nothing that's under or outside" {
   sunken = Floater { id: 4, dumpling: Dumpling([4, 4, 4]), position: xy(100.0, 0.0) }
-  var pot = Pot {
-    floaters: [
-      surfaced(1, xy(20.0, 0.0)),
-      surfaced(2, xy(100.0, 81.0)),
-      surfaced(3, xy(150.0, -50.0)),
-      sunken,
-    ],
-  }
+  var pot = pot_of([
+    surfaced(1, xy(20.0, 0.0)),
+    surfaced(2, xy(100.0, 81.0)),
+    surfaced(3, xy(150.0, -50.0)),
+    sunken,
+  ])
 
   pot.highlight(xy(100.0, 0.0))
   expect faces(pot.scoop()) == [1, 3]
@@ -28,7 +32,7 @@ test "the ladle takes all that's afloat inside its rim, and nothing that's under
 }
 
 test "what's taken is what was highlighted, even if things have moved since" {
-  var pot = Pot { floaters: [surfaced(1, xy(0.0, 0.0)), surfaced(2, xy(200.0, 0.0))] }
+  var pot = pot_of([surfaced(1, xy(0.0, 0.0)), surfaced(2, xy(200.0, 0.0))])
   pot.highlight(xy(0.0, 0.0))
   pot.floaters[0].position = xy(200.0, 0.0)
   pot.floaters[1].position = xy(0.0, 0.0)
@@ -36,7 +40,7 @@ test "what's taken is what was highlighted, even if things have moved since" {
 }
 
 test "the highlight leaves with the ladle" {
-  var pot = Pot { floaters: [surfaced(1, xy(0.0, 0.0)), surfaced(2, xy(200.0, 0.0))] }
+  var pot = pot_of([surfaced(1, xy(0.0, 0.0)), surfaced(2, xy(200.0, 0.0))])
   pot.highlight(xy(0.0, 0.0))
   pot.highlight(xy(200.0, 0.0))
   expect faces(pot.highlighted()) == [2]
@@ -45,7 +49,7 @@ test "the highlight leaves with the ladle" {
 }
 
 test "a dumpling loses its highlight as it sinks" {
-  var pot = Pot { floaters: [surfaced(1, xy(0.0, 0.0))] }
+  var pot = pot_of([surfaced(1, xy(0.0, 0.0))])
   pot.highlight(xy(0.0, 0.0))
   while pot.floaters[0].dumpling.is_up() {
     expect faces(pot.highlighted()) == [1]
