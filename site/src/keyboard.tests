@@ -1,5 +1,5 @@
 import test_tabs { css }
-import ./player { sit_down }
+import ./player { lower_right, middle, sit_down }
 
 with test_tabs
 
@@ -40,4 +40,29 @@ test "keys that were down when the meal paused are forgotten" {
   player.boil(10)
   tab.key_up("space")
   expect player.hint() == "Press and let go to scoop 3, 6, 6"
+}
+
+test "while Space holds the ladle, the mouse neither moves it nor releases it" {
+  set_time_limit(3m)
+  var player = sit_down()
+  player.tab.key_down("space")
+  player.boil(80)
+  player.point_at(lower_right)
+  player.tab.pointer_down()
+  player.tab.pointer_up()
+  expect player.hint() == "Let go to scoop 3, 6, 6"
+  player.tab.key_up("space")
+  expect player.hint() == "Choose a bowl for 3, 6, 6"
+}
+
+test "while the mouse holds the ladle, Space doesn't release it" {
+  set_time_limit(3m)
+  var player = sit_down()
+  player.point_at(middle)
+  player.tab.pointer_down()
+  player.boil(80)
+  player.tab.press("space")
+  expect player.hint() == "Let go to scoop 3, 6, 6"
+  player.tab.pointer_up()
+  expect player.hint() == "Choose a bowl for 3, 6, 6"
 }
