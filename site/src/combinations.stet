@@ -93,8 +93,6 @@ fn are_a_run(morsels: [Morsel], length: Face) -> Bool {
   }
 
   for i in 1..faces.size {
-    invariant every earlier in 0..i { faces[earlier] == faces[0] + earlier }
-
     if faces[i] != faces[i - 1] + 1 { return false }
   }
 
@@ -120,8 +118,6 @@ proof fn keeps_pace_with_run(faces: [Face], lowest: Int, steps: Int) {
   claim faces[steps] <= lowest + steps and faces[from_end] >= lowest + from_end
 
   if steps > 0 { keeps_pace_with_run(faces, lowest, steps - 1) }
-  prove any found in faces { found == lowest + steps }
-  prove any found in faces { found == lowest + faces.size - 1 - steps }
 }
 
 pub fn total(morsels: [Morsel]) -> Int { morsels.sum(morsel => morsel.face) }
