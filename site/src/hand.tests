@@ -1,6 +1,7 @@
 import test_tabs { css }
 import ./layout { Layout }
 import ./player { Player, lower_right, middle, sit_down }
+import ./pot { ladle_radius }
 
 with test_tabs
 
@@ -20,6 +21,16 @@ test "the ladle takes the dumplings that are highlighted on the canvas" {
   expect player.glowing() == [2, 5]
   player.tab.pointer_up()
   expect player.hint() == "Choose a bowl for 2, 5"
+}
+
+test "the ladle's rim is drawn around the pointer, as far out as it reaches" {
+  set_time_limit(3m)
+  player = sit_down()
+  player.point_at(lower_right)
+  for heading in [xy(1.0, 0.0), xy(0.0, 1.0), xy(-1.0, 0.0), xy(0.0, -1.0)] {
+    color = player.color_at(lower_right + heading * ladle_radius)
+    expect (color.r, color.g, color.b) == (0xf0, 0xc5, 0x65)
+  }
 }
 
 test "a split dumpling glows only beneath the ladle, and is taken with its neighbors" {
