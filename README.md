@@ -30,24 +30,44 @@ been tried only in Chromium.
 
 ## The rules that it keeps
 
+No proof says what the canvas shows. The tests read that back from its pixels, in Chromium.
+
 **The ladle takes exactly the dumplings that are highlighted when you release it.**
-It's proved that a scoop moves those that are marked as highlighted into the ladle and leaves the
-rest as they were, and that the marking never picks one that's under the broth. It's only tested
-that the marks go on those inside the rim, that the canvas shows them, and that a release scoops.
+- Proved: each frame ends with marks on just the dumplings that are up and within reach of an empty
+  ladle, and one that's under the broth is never marked. A scoop moves the marked ones into the
+  ladle, and leaves the rest as they were.
+- Checked by the compiler, for every handler: only the frame loop cooks or marks a meal that's being
+  played, and only the release of the pointer or of Space scoops.
+- Only tested: measuring the reach, and that the rim is drawn there; that the marked dumplings glow,
+  split ones too, from the frame in which they're marked; and that a release does scoop, even if the
+  pointer has moved since the last frame. A tap that's over before anything has glowed takes nothing.
 
 **Each full bowl is scored by its best division, using each dumpling at most once.**
-It's proved that no full bowl is left unserved, that a served bowl's combinations share no
-dumpling, and that no other division of it is worth more. Which dumplings make a combination, and
-what one pays, is only tested, by examples and against a separate model that tries every partition.
+- Proved: tipping gives the chosen guest the ladle's own numbers and stars, in order, and changes
+  neither the other guests' bowls nor any that has been served. No full bowl is left unserved.
+- Proved: a served bowl's combinations are real matches, runs or totals, and share no dumpling. Each
+  pays its price for every star, or double for the guest's favorite, and no other division is worth
+  more. The meal's points are the sum of its served bowls'.
+- Only tested: the prices themselves, which guest favors what, and that a press or a key chooses the
+  right guest. The scores are also compared with a separate model that tries every partition.
 
 **A dumpling never bursts without first showing a split seam.**
-It's proved that one can burst only from being split, and only after two seconds of that on the
-game's clock. That the canvas shows the seam for all that time is only tested.
+- Proved: one can burst only from being split, and only after two seconds of that on the game's
+  clock. A step of the game moves a seam's clock on by just that step, which is at most 50
+  milliseconds, and takes no dumpling out of the pot that hasn't given this warning.
+- Only tested: that a frame takes one step, of no longer than the time that has passed, and paints
+  it; and that the canvas shows the seam in every frame until the burst. That's tried under the
+  ladle's rim, with reduced motion, and at 1, 20 and 100 frames a second.
+- One split dumpling can be shoved over another's seam for an instant. Generated meals test that
+  the middle of each seam is clear of the others' bodies for at least 1.9 seconds before it bursts.
 
 It's also proved that the dumplings waiting, cooking, scooped, in bowls and burst always add up to
-96, and that tipping into one bowl leaves the other two alone. The controls, the pause, the figures
-on the page, the saved scores and that a meal comes to an end are only tested. Nothing checks how
-the sounds sound.
+96, and that a meal is over just when all 96 are in bowls or burst. A dumpling keeps its number while
+it's up, and gains one star with each dive.
+
+The numbers and stars on the canvas, the rerolls, the controls, the pause, the figures on the page,
+the saved scores and that a meal does come to an end are only tested. Nothing checks how the sounds
+sound.
 
 ## The code
 
