@@ -90,7 +90,9 @@ fn Player.own_edge(self, floater: Floater) -> List<Vector> {
 }
 
 // A split dumpling's highlight shows outside its fuse.
-fn edge_radius(floater: Floater) -> F64 { if floater.dumpling.stage == :split { 50.0 } else { 40.0 } }
+fn edge_radius(floater: Floater) -> F64 {
+  if floater.dumpling.stage == :split { 50.0 } else { 40.0 }
+}
 
 // The highlight is darker where a dumpling's shadow falls on it.
 fn is_mint(color: TestColor) -> Bool { color.r < 110 and color.g > 160 and color.b > 135 }
