@@ -40,3 +40,13 @@ test "a meal ends with its tally, and a better score replaces the record for its
   expect tab.texts(css("#boil .best")) == []
   expect tab.texts(css("#furious .best")) == ["Best {max(old_best, 357)}"]
 }
+
+test "a first record is kept, though the player leaves before the tally comes" {
+  set_time_limit(10m)
+  var player = sit_down(layout: :portrait, heat: :furious)
+  player.play_until_left(0)
+  expect player.hint() == "That was the last one!"
+  expect player.scoreboard() == ["398", "0", "0"]
+  player.tab.reload()
+  expect player.tab.texts(css("#furious .best")) == ["Best 398"]
+}
