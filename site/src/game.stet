@@ -24,6 +24,9 @@ pub var playing_out = List<Effect>()
 // The bowls that the last ladleful filled.
 pub var just_served = List<Serving>()
 
+// However the player leaves a meal that's over, its score has been kept.
+tested claim if @meal.is_over() { records.best(@meal.heat) >= @meal.bowls.points() }
+
 fn window_layout() -> Layout {
   (width, height) = Window.size()
   Layout.for_window(width, height)
