@@ -52,6 +52,7 @@ pub fn start(heat: Heat) {
   sound.wake()
   @meal = Meal(seed, heat)
   @phase = :playing
+  @is_new_best = false
   @playing_out.clear()
   @just_served.clear()
 }
@@ -82,6 +83,7 @@ pub fn advance(step: Step, aim: Vector?) {
   effects.age(edit @playing_out, seconds)
   for burst in @meal.advance(step, aim) { animate(:burst(burst.position)) }
   if @phase == :playing and step > 0 { announce_changes() }
+  keep_record()
   if @meal.is_over() and @playing_out.is_empty() { finish() }
 }
 
@@ -91,12 +93,14 @@ fn announce_changes() {
   }
 }
 
+// This doesn't wait for the tally, since the player may not.
+fn keep_record() {
+  if @meal.is_over() and records.enter(@meal.heat, @meal.bowls.points()) { @is_new_best = true }
+}
+
 fn finish() {
   if @phase == :welcome { @meal = Meal(1, :boil) }
-  if @phase == :playing {
-    @is_new_best = records.enter(@meal.heat, @meal.bowls.points())
-    @phase = :finished
-  }
+  if @phase == :playing { @phase = :finished }
 }
 
 pub fn scoop() {
@@ -112,6 +116,7 @@ pub fn tip(guest: Guest) {
   if @phase != :playing or @meal.ladle.is_empty() { return }
   served_before = @meal.bowls.served.size
   @meal.tip(guest)
+  keep_record()
   @just_served = @meal.bowls.served[served_before..]
   if @just_served.is_empty() { animate(:pour(guest)) }
   for serving in @just_served { animate(:feast(serving)) }

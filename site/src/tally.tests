@@ -50,3 +50,15 @@ test "a first record is kept, though the player leaves before the tally comes" {
   player.tab.reload()
   expect player.tab.texts(css("#furious .best")) == ["Best 398"]
 }
+
+test "a second meal that only ties the record isn't called the best yet" {
+  set_time_limit(15m)
+  first = sit_down(layout: :portrait, heat: :furious)
+  for remark in ["That's your best meal yet on Furious!", "Your best on Furious is 398."] {
+    var player = copy first
+    player.play_until_left(0)
+    player.let_the_rest_burst()
+    expect player.tab.texts(css("hgroup p")) == [remark]
+    player.tab.click("Cook another")
+  }
+}
