@@ -45,3 +45,12 @@ test "a meal that's given up leaves nothing in the next one" {
   expect player.scoreboard() == ["0", "96", "0"]
   expect player.tab.texts(css(".outlook")) == ["0 of 6", "0 of 6", "0 of 6"]
 }
+
+test "holding Escape keeps the lid on" {
+  set_time_limit(3m)
+  tab = sit_down().tab
+  tab.key_down("escape")
+  tab.key_repeat("escape")
+  tab.key_up("escape")
+  expect tab.is_visible("The lid is on")
+}

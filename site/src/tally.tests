@@ -62,3 +62,17 @@ test "a second meal that only ties the record isn't called the best yet" {
     player.tab.click("Cook another")
   }
 }
+
+test "Space that's still held when the meal ends doesn't dismiss the tally" {
+  set_time_limit(10m)
+  var player = sit_down(layout: :portrait, heat: :furious)
+  tab = player.tab
+  player.play_until_left(0)
+  tab.key_down("space")
+  player.let_the_rest_burst()
+  tab.key_repeat("space")
+  tab.key_up("space")
+  expect tab.texts(css("dialog .major")) == ["Points 398", "Burst skins 0"]
+  tab.press("space")
+  expect player.scoreboard() == ["0", "96", "0"]
+}
