@@ -66,3 +66,38 @@ test "while the mouse holds the ladle, Space doesn't release it" {
   player.tab.pointer_up()
   expect player.hint() == "Choose a bowl for 3, 6, 6"
 }
+
+test "a key that's held does no more than one press of it, on any control" {
+  set_time_limit(5m)
+  tab = sit_down(layout: :portrait).tab
+  key = each("enter", "escape", "space")
+
+  // Each is the way to a control from the table, which ends with the control itself.
+  ways: List<List<Text>> = [
+    [css("#fox")],
+    ["Mute"],
+    ["Pause"],
+    ["Pause", "Keep cooking"],
+    ["Pause", "Give up this meal"],
+    ["Pause", "Give up this meal", "Start cooking"],
+    ["How to play"],
+    ["How to play", "Got it"],
+  ]
+
+  for way in ways {
+    screens = [0, 1, 2].map(repeats => {
+      tab.store(:local, "sound", none)
+      tab.reload()
+      tab.click("Start cooking")
+      for control in way[..way.size - 1] { tab.click(control) }
+      tab.focus(way[way.size - 1])
+      tab.key_down(key)
+      for _ in 0..repeats { tab.key_repeat(key) }
+      tab.key_up(key)
+      tab.screen()
+    })
+
+    expect screens[1] == screens[0]
+    expect screens[2] == screens[0]
+  }
+}
