@@ -22,7 +22,12 @@ table example(kind: Kind) -> Str {
 }
 
 pub view Help(on.close) {
-  <dialog.Dialog class="help" aria-label="How to play" on.close={on.close()}>
+  <dialog.Dialog
+    class="help"
+    aria-label="How to play"
+    on.keydown={keyboard.ignore_if_held(event)}
+    on.close={on.close()}
+  >
     <div class="row">
       <h2>"How to play"</h2>
       <button class="primary end" on.click={on.close()}>"Got it"</button>

@@ -46,12 +46,18 @@ pub fn press(event: KeyEvent) {
   } else if event.key == " " {
     event.prevent_default()
     if not event.repeat { hand.press_key() }
-  } else if @listener.press(event, commands) is some(command) {
+  } else if not event.repeat and @listener.press(event, commands) is some(command) {
     match command {
       :tip(guest) => hand.tip(guest)
       :pause => game.pause()
     }
   }
+}
+
+// For a dialog, which a key that's been down since before it opened would otherwise close.
+// Stet already does this for Enter.
+pub fn ignore_if_held(event: KeyEvent) {
+  if event.repeat and event.key is " " | "Escape" { event.prevent_default() }
 }
 
 pub fn release(event: KeyEvent) {

@@ -1,5 +1,6 @@
 import widgets/dialog
 import ./game
+import ./keyboard
 
 // Nothing should burst while the player is looking at something else.
 task pause_when_away {
@@ -10,7 +11,11 @@ task pause_when_away {
 }
 
 pub view Paused() {
-  <dialog.Dialog aria-label="Paused" on.close={game.resume()}>
+  <dialog.Dialog
+    aria-label="Paused"
+    on.keydown={keyboard.ignore_if_held(event)}
+    on.close={game.resume()}
+  >
     <h2>"The lid is on"</h2>
     <p>"Nothing cooks until you come back."</p>
     <footer class="row">

@@ -6,6 +6,7 @@ import ./bowls { Serving }
 import ./chips { Chips }
 import ./division
 import ./game
+import ./keyboard
 import ./meal { Meal }
 import ./records
 
@@ -22,7 +23,12 @@ pub view Tally(finished: Meal) {
   live points = finished.bowls.points()
   live best = records.best(finished.heat)
 
-  <dialog.AlertDialog class="tally" aria-label="The tally" on.close={game.leave()}>
+  <dialog.AlertDialog
+    class="tally"
+    aria-label="The tally"
+    on.keydown={keyboard.ignore_if_held(event)}
+    on.close={game.leave()}
+  >
     <hgroup>
       <h2>{verdict(@points)}</h2>
       <p>
