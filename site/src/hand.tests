@@ -1,6 +1,6 @@
 import test_tabs { css }
 import ./layout { Layout }
-import ./player { Player, lower_right, middle, sit_down }
+import ./player { Player, lower_right, middle, off_the_pot, sit_down }
 import ./pot { ladle_radius }
 
 with test_tabs
@@ -134,5 +134,18 @@ test "a second finger neither moves the ladle nor releases it" {
   player.boil(1)
   expect player.hint() == "Let go to scoop 3, 6, 6"
   player.tab.finger_up()
+  expect player.hint() == "Choose a bowl for 3, 6, 6"
+}
+
+test "a finger that takes over the ladle scoops what glows when it's lifted" {
+  set_time_limit(3m)
+  var player = sit_down(layout: :portrait)
+  player.boil(80)
+  player.touch(off_the_pot)
+  player.touch(lower_right, finger: 2)
+  player.tab.finger_up()
+  player.slide(middle, finger: 2)
+  expect player.glowing() == [3, 6, 6]
+  player.tab.finger_up(finger: 2)
   expect player.hint() == "Choose a bowl for 3, 6, 6"
 }

@@ -13,6 +13,8 @@ pub const middle = xy(0.0, 0.0)
 pub const lower_right = xy(160.0, 110.0)
 pub const lower_left = xy(-90.0, 160.0)
 
+pub const off_the_pot = xy(330.0, 330.0)
+
 // How long a player looks at the welcome card.
 pub const welcome_time = 100ms
 
@@ -65,6 +67,10 @@ pub fn Player.point_at(self, point: Vector) {
 
 pub fn Player.touch(self, point: Vector, finger: Int = 1) {
   @tab.finger_down(css("#play"), @pixel(point).x, @pixel(point).y, finger: finger)
+}
+
+pub fn Player.slide(self, point: Vector, finger: Int = 1) {
+  @tab.finger_move(css("#play"), @pixel(point).x, @pixel(point).y, finger: finger)
 }
 
 pub fn Player.color_at(self, point: Vector) -> TestColor {

@@ -66,3 +66,17 @@ test "a loaded ladle can be dragged to a bowl" {
   expect outlooks(player) == ["0 of 6", "0 of 6", "3 of 6"]
   expect drawn_counts(player) == [0, 0, 3]
 }
+
+test "one thumb tips the ladle while the other is already on the next cluster" {
+  set_time_limit(3m)
+  var player = sit_down(layout: :portrait)
+  player.boil(80)
+  player.touch(middle)
+  player.tab.finger_up()
+  player.touch(lower_right)
+  player.tab.finger_down(css("#fox"), 40.0, 40.0, finger: 2)
+  player.tab.finger_up(finger: 2)
+  expect player.tab.has_text(css("#fox"), "Fox has 3, 6, 6.")
+  player.tab.finger_up()
+  expect player.hint() == "Choose a bowl for 2, 5"
+}
