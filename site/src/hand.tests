@@ -2,6 +2,7 @@ import test_tabs { css }
 import ./layout { Layout }
 import ./player { Player, lower_right, middle, off_the_pot, sit_down }
 import ./pot { ladle_radius }
+import ./vector { Vector, xy }
 
 with test_tabs
 
@@ -148,4 +149,66 @@ test "a finger that takes over the ladle scoops what glows when it's lifted" {
   expect player.glowing() == [3, 6, 6]
   player.tab.finger_up(finger: 2)
   expect player.hint() == "Choose a bowl for 3, 6, 6"
+}
+
+type Gesture = land | slide | lift
+
+// Every order in which two fingers can make this many of their gestures each.
+fn mixtures(first: Int, second: Int) -> List<List<(Int, Gesture)>> {
+  if first == 0 and second == 0 { return [[]] }
+  var found = List<List<(Int, Gesture)>>()
+  if first > 0 {
+    for earlier in mixtures(first - 1, second) {
+      found.push(earlier + [(1, Gesture.all[first - 1])])
+    }
+  }
+
+  if second > 0 {
+    for earlier in mixtures(first, second - 1) {
+      found.push(earlier + [(2, Gesture.all[second - 1])])
+    }
+  }
+
+  found
+}
+
+fn make_gesture(player: Player, finger: Int, gesture: Gesture, at: Vector) {
+  match gesture {
+    :land => player.touch(at - xy(50.0, 0.0), finger: finger)
+    :slide => player.slide(at, finger: finger)
+    :lift => player.tab.finger_up(finger: finger)
+  }
+}
+
+test "however two fingers overlap, the last to lift takes what glows" {
+  set_time_limit(3m)
+  gestures = mixtures(3, 3)[each(0..20)]
+  var player = sit_down(layout: :portrait)
+  player.boil(80)
+  places = [off_the_pot, middle]
+  for (finger, gesture) in gestures[..5] {
+    make_gesture(player, finger, gesture, places[finger - 1])
+  }
+
+  (glowing, hint) = (player.glowing(), player.hint())
+  player.tab.finger_up(finger: gestures[5].0)
+  expect player.hint() == if glowing.is_empty() { hint } else { "Choose a bowl for 3, 6, 6" }
+}
+
+test "however two fingers overlap, the one that's lifted from a bowl tips the ladle into it" {
+  set_time_limit(3m)
+  gestures = mixtures(3, 3)[each(0..20)]
+  var player = sit_down(layout: :portrait)
+  player.boil(80)
+  player.scoop_at(middle)
+  for (finger, gesture) in gestures {
+    match (finger, gesture) {
+      (2, :land) => player.tab.finger_down(css("#frog"), 40.0, 40.0, finger: 2)
+      (2, :slide) => player.tab.finger_move(css("#frog"), 40.0, 70.0, finger: 2)
+      else => make_gesture(player, finger, gesture, lower_right)
+    }
+  }
+
+  expect player.tab.texts(css(".seat .sr-only"))
+    == ["Panda has nothing.", "Fox has nothing.", "Frog has 3, 6, 6."]
 }
