@@ -56,6 +56,9 @@ pub fn move(event: PointerEvent) {
   if @grip != :loose and @grip != :pointer(event.id) { return }
   @pointing_at = on_stage(event) - game.layout.pot()
   if game.layout.guest_at(on_stage(event)) is some(guest) { offer_to(guest) }
+
+  // A finger can't hover. If it's moving the ladle it has hold of it, whenever it landed.
+  if event.touch and over_pot(@pointing_at) is not none { @grip = :pointer(event.id) }
 }
 
 // An empty ladle scoops, and a loaded one is tipped if it has been dragged to a bowl.
@@ -108,6 +111,12 @@ pub fn offer_to(guest: Guest) { @offered_to = guest }
 pub fn tip(guest: Guest) {
   offer_to(guest)
   game.tip(guest)
+}
+
+// A finger that's lifted from a bowl makes no click if it has slid, or if another finger is down.
+pub fn lift_from_bowl(guest: Guest, event: PointerEvent) {
+  is_inside = 0.0 <= event.x <= event.width and 0.0 <= event.y <= event.height
+  if event.touch and is_inside { tip(guest) }
 }
 
 // The ladle makes room for a receipt.

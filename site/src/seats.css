@@ -10,7 +10,7 @@
   font-size: calc(20 * var(--unit));
   line-height: 1.2;
   cursor: default;
-  touch-action: manipulation;
+  touch-action: none;
   transition: box-shadow 120ms;
 }
 

@@ -80,3 +80,16 @@ test "one thumb tips the ladle while the other is already on the next cluster" {
   player.tab.finger_up()
   expect player.hint() == "Choose a bowl for 2, 5"
 }
+
+test "a finger that slides off a bowl tips nothing, and a tap tips once" {
+  set_time_limit(3m)
+  var player = sit_down(layout: :portrait)
+  player.boil(80)
+  player.scoop_at(middle)
+  player.tab.finger_down(css("#fox"), 40.0, 40.0)
+  player.tab.finger_move(css("#fox"), 40.0, -40.0)
+  player.tab.finger_up()
+  expect player.hint() == "Choose a bowl for 3, 6, 6"
+  player.tab.tap(css("#panda"))
+  expect outlooks(player) == ["3 of 6", "0 of 6", "0 of 6"]
+}
