@@ -107,6 +107,15 @@ test "the canvas shows a split seam in every frame until the burst, even under t
   expect player.scoreboard() == ["0", "95", "1"]
 }
 
+test "a seam shows though another split dumpling is shoved over it" {
+  set_time_limit(5m)
+  var player = sit_down(heat: :furious, seed: 229)
+  player.boil(336)
+  crowded = find(player, 12) else panic("it's still in the pot")
+  expect crowded.dumpling.stage == :split
+  expect shows_seam(player, crowded)
+}
+
 // However long a frame takes, the game moves on by at most 50 milliseconds.
 fn pass_frame(edit player: Player, milliseconds: Int) {
   wait(Duration.from_ms(milliseconds))
