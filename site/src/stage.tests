@@ -1,4 +1,5 @@
 import test_tabs { TestColor, css, wait }
+import ./meal { Meal }
 import ./paint/tableware
 import ./player { Player, first_split, sit_down, welcome_time }
 import ./pot { Floater }
@@ -114,6 +115,33 @@ test "a seam shows though another split dumpling is shoved over it" {
   crowded = find(player, 12) else panic("it's still in the pot")
   expect crowded.dumpling.stage == :split
   expect shows_seam(player, crowded)
+}
+
+// The split dumplings that have a neighbor pressed against them.
+fn crowded_splits(meal: Meal) -> List<Floater> {
+  up = meal.pot.floaters.filter(it => it.dumpling.is_up())
+  up.filter(
+    floater => floater.dumpling.stage == :split and up.any(other => {
+      other.id != floater.id and other.position.distance_to(floater.position) < 68.0
+    })
+  )
+}
+
+// In pots 185 and 229, split dumplings jostle each other early on. This stops after 450 frames,
+// since the currents magnify any rounding, and in a minute the twin has drifted from the page.
+test "the canvas shows every seam that's in a crowd" {
+  set_time_limit(10m)
+  var player = sit_down(heat: :furious, seed: each(185, 229, 1, 2)), seams_seen = 0
+  player.boil(150)
+  for _ in 0..300 {
+    player.boil(1)
+    for floater in crowded_splits(player.twin) {
+      expect shows_seam(player, floater)
+      seams_seen += 1
+    }
+  }
+
+  expect seams_seen > 0
 }
 
 // However long a frame takes, the game moves on by at most 50 milliseconds.
