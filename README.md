@@ -58,8 +58,8 @@ No proof says what the canvas shows. The tests read that back from its pixels, i
 - Only tested: that a frame takes one step, of no longer than the time that has passed, and paints
   it; and that the canvas shows the seam in every frame until the burst. That's tried under the
   ladle's rim, with reduced motion, and at 1, 20 and 100 frames a second.
-- One split dumpling can be shoved over another's seam for an instant. Generated meals test that
-  the middle of each seam is clear of the others' bodies for at least 1.9 seconds before it bursts.
+- Seams are painted last. Crowded ones are read from the canvas in the opening of four meals, and
+  generated meals test that each is clear of the other seams for two seconds before it bursts.
 
 It's also proved that the dumplings waiting, cooking, scooped, in bowls and burst always add up to
 96, and that a meal is over just when all 96 are in bowls or burst. A dumpling keeps its number while

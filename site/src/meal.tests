@@ -30,13 +30,12 @@ test "a loaded ladle highlights nothing, and the meal waits for it to be tipped"
   expect meal.bowls.of(:frog).size == held and meal.burst_skins == 96 - held
 }
 
-// Only another split dumpling is ever painted over a seam.
+// Only another seam is ever painted over a seam.
 fn is_seam_clear(floater: Floater, pot: Pot) -> Bool {
-  seam = floater.position + xy(0.0, -22.0)
   floater.dumpling.stage == :split and pot.floaters.all(other => {
     other.id == floater.id
       or other.dumpling.stage != :split
-      or other.position.distance_to(seam) > dumpling_radius
+      or other.position.distance_to(floater.position) > dumpling_radius
   })
 }
 
@@ -50,8 +49,7 @@ fn watch_frame(edit meal: Meal, edit time_clear: Map<Int, Int>, step: Step, aim:
     if is_seam_clear(floater, meal.pot) { time_clear.get_or_insert(floater.id, 0) += step }
   }
 
-  // A shove can push two split dumplings together for a frame or two.
-  for burst in meal.advance(step, aim) { expect (time_clear.get(burst.id) else 0) >= 1900 }
+  for burst in meal.advance(step, aim) { expect (time_clear.get(burst.id) else 0) >= 2000 }
 }
 
 test "however a meal is played, no seam is buried in the crowd, and the meal ends" (

@@ -27,12 +27,13 @@ table skin(stars: Stars) -> Str {
   5 => "#ffc83d"
 }
 
-pub fn paint_morsel(pen: Pen, morsel: Morsel, is_split: Bool = false) {
-  place(pen, origin, scale: 0.85 + 0.04 * F64(morsel.stars), () => {
+fn plumpness(stars: Stars) -> F64 { 0.85 + 0.04 * F64(stars) }
+
+pub fn paint_morsel(pen: Pen, morsel: Morsel, is_alarmed: Bool = false) {
+  place(pen, origin, scale: plumpness(morsel.stars), () => {
     paint_crest(pen, skin(morsel.stars))
     paint_belly(pen, skin(morsel.stars))
-    for side in [-1.0, 1.0] { paint_eye(pen, side, is_split) }
-    if is_split { paint_split_seam(pen) }
+    for side in [-1.0, 1.0] { paint_eye(pen, side, is_alarmed) }
     pen.fill_style = ink(morsel.face)
     pen.fill_text("{morsel.face}", 0, 17)
   })
@@ -77,12 +78,17 @@ fn paint_eye(pen: Pen, side: F64, is_alarmed: Bool) {
   disc(pen, at, 2.7, eye_color)
 }
 
-fn paint_split_seam(pen: Pen) {
+fn tremble(time: F64) -> F64 { 0.08 * (time * 38.0).sin() }
+
+pub fn paint_split_seam(pen: Pen, floater: Floater, time: F64) {
   upper = List.filled_by(9, i => seam_edge(i, 33.0))
   lower = List.filled_by(9, i => seam_edge(8 - i, 17.0))
-  brush.polygon(pen, upper + lower, "#e0202c")
-  brush.stroke(pen, "#5c0a10", 1.8)
-  for x in [-14.0, 13.0] { disc(pen, xy(x, -19.0), 2.0, "#9ed45c") }
+  scale = plumpness(floater.dumpling.stars)
+  place(pen, floater.position, scale: scale, turn: tremble(time), () => {
+    brush.polygon(pen, upper + lower, "#e0202c")
+    brush.stroke(pen, "#5c0a10", 1.8)
+    for x in [-14.0, 13.0] { disc(pen, xy(x, -19.0), 2.0, "#9ed45c") }
+  })
 }
 
 // One corner of a jagged arch of this height.
@@ -115,8 +121,8 @@ pub fn paint_floater(pen: Pen, floater: Floater, heat: Heat, time: F64) {
       place(
         pen,
         origin,
-        turn: 0.08 * (time * 38.0).sin(),
-        () => paint_morsel(pen, dumpling.morsel(), is_split: true),
+        turn: tremble(time),
+        () => paint_morsel(pen, dumpling.morsel(), is_alarmed: true),
       )
     }
     :burst => {}

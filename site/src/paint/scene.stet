@@ -47,9 +47,18 @@ pub fn Scene.paint(self, pen: Pen, meal: Meal) {
   @paint_highlights(pen, meal)
   @paint_floaters(pen, meal, :afloat)
   if @is_table_laid { @paint_ladle(pen, meal) }
-
-  // These come last, so that nothing else can hide a split seam.
   @paint_floaters(pen, meal, :split)
+
+  // These come last, so that nothing else can hide one.
+  @paint_seams(pen, meal)
+}
+
+fn Scene.paint_seams(self, pen: Pen, meal: Meal) {
+  place(pen, @layout.pot(), () => {
+    for floater in meal.pot.floaters {
+      if floater.dumpling.stage == :split { dumplings.paint_split_seam(pen, floater, @time) }
+    }
+  })
 }
 
 fn Scene.paint_ladle(self, pen: Pen, meal: Meal) {
