@@ -1,4 +1,4 @@
-import test_tabs { open_tab }
+import test_tabs { css, open_tab, wait }
 import ./player { middle, sit_down }
 
 with test_tabs
@@ -27,4 +27,23 @@ test "the number in the address chooses the dumplings, whatever its sign or size
   player.scoop_at(middle)
   expect player.twin.ladle.size == 3
   expect player.hint() == "Choose a bowl for {words.numbers(player.twin.ladle)}"
+}
+
+test "a number that's very long, or isn't whole, also gives the same dumplings each time" {
+  set_time_limit(3m)
+  tab = open_tab("/?pot={each("99999999999999999999", "3.14")}")
+  tab.resize(390, 800)
+  tab.set_frame_rate(20)
+  hints = List.filled_by(2, _ => {
+    tab.click("Start cooking")
+    tab.press("space")
+    wait(5s)
+    shown = tab.texts(css(".hint")).join("")
+    tab.click("Pause")
+    tab.click("Give up this meal")
+    shown
+  })
+
+  expect hints[0].starts_with("Press and let go to scoop")
+  expect hints[1] == hints[0]
 }
