@@ -48,6 +48,8 @@ fn display_meal() -> Meal {
 
 // An address such as ?pot=42 always gives the same dumplings.
 pub fn start(heat: Heat) {
+  claim before Random.below(_) { router.query("pot") returned none }
+
   seed = router.query("pot")?.to_int() else Random.below(1_000_000_000)
   sound.wake()
   @meal = Meal(seed, heat)
