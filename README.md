@@ -26,7 +26,7 @@ been tried only in Chromium.
 - A meal is 96 dumplings, and ends with a tally of points and burst skins. A burst costs nothing but
   the dumpling, and a bowl that isn't full scores nothing.
 - The browser keeps your best score at each of three heats. An address that ends in `?pot=42`, or
-  any other number, always gives the same dumplings, so a friend can try your pot.
+  any other number or word, always gives the same dumplings, so a friend can try your pot.
 
 ## The rules that it keeps
 

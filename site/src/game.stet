@@ -1,4 +1,5 @@
 // The meal that's being played, and everything that can be done to it.
+import fnv
 import router
 import ./bowls { Guest, Serving }
 import ./dumpling { Heat, Step }
@@ -46,11 +47,13 @@ fn display_meal() -> Meal {
   shown
 }
 
+fn seed_for(name: Text) -> Int { name.to_int() else Int(fnv.hash_32(name.bytes)) }
+
 // An address such as ?pot=42 always gives the same dumplings.
 pub fn start(heat: Heat) {
   claim before Random.below(_) { router.query("pot") returned none }
 
-  seed = router.query("pot")?.to_int() else Random.below(1_000_000_000)
+  seed = router.query("pot").map(seed_for) else Random.below(1_000_000_000)
   sound.wake()
   @meal = Meal(seed, heat)
   @phase = :playing
