@@ -33,6 +33,10 @@ test "a meal ends with its tally, and a better score replaces the record for its
 
   expect tab.texts(css("hgroup p")) == [remark]
 
+  // The points are the last column, and show without scrolling on the narrowest phone.
+  tab.resize(320, 568)
+  expect tab.bounding_box(css("table")).width < tab.bounding_box(css("dialog")).width - 24.0
+
   tab.click("Cook another")
   expect player.scoreboard() == ["0", "96", "0"]
   tab.reload()
