@@ -16,3 +16,18 @@ test "the welcome card fits a phone that's held sideways" {
   tab.resize(667, 375)
   expect_card_fits(tab)
 }
+
+test "the welcome card fits every shape of window, with three records on it" {
+  set_time_limit(5m)
+  tab = open_tab("/")
+  tab.store(:local, "records", `{"best_by_heat":{"simmer":2000,"boil":2000,"furious":2000}}`)
+  sides = [320, 360, 390, 480, 519, 520, 568, 667, 759, 760, 844, 1024]
+  for width in sides {
+    for height in sides {
+      // The smallest phone is 320 by 480. In less room than that, the card has to scroll.
+      if max(width, height) < 480 { continue }
+      tab.resize(width, height)
+      expect_card_fits(tab)
+    }
+  }
+}
