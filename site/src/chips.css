@@ -1,4 +1,4 @@
-.chips { display: inline-flex; gap: 2px; vertical-align: middle }
+.chips { display: inline-flex; flex-wrap: wrap; gap: 2px; vertical-align: middle }
 
 .dumpling {
   position: relative;

@@ -34,7 +34,16 @@ button { height: auto; min-height: 0; padding: 0.6em 0.2em; font-size: inherit }
   h2 { font-size: 1.7em }
 }
 
-@media (height < 520px) and (aspect-ratio > 1.9) {
-  .welcome { left: 54%; right: -12%; gap: 0.5em; max-height: 112%; padding: 0.9em }
+/* A small stage has no room beside the pot, so the card uses the margin, and then covers the pot. */
+@media (orientation: landscape) and (height < 520px), (orientation: landscape) and (width < 760px) {
+  .welcome {
+    left: auto;
+    right: max(-12%, 50% - 49cqw);
+    width: min(98cqw, max(58%, 320px));
+    max-height: calc(100cqh + 48px);
+    gap: 0.5em;
+    padding: 0.9em;
+  }
+
   h2 { font-size: 1.5em }
 }
