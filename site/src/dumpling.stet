@@ -26,6 +26,8 @@ pub type Dumpling {
   pub readonly time_in_stage: Int = 0,
 }
   claim @stars <= @rolls.size
+  // The help promises that one with fewer than three stars is safe to leave.
+  claim @stage != :split or @stars >= 3
 
 pub fn Dumpling.new(take rolls: Rolls) -> Dumpling { Dumpling { rolls } }
 
@@ -33,7 +35,12 @@ pub fn Dumpling.rolled(edit rng: Rng) -> Dumpling {
   Dumpling(List.filled_by(rng.between(3, 5), _ => rng.between(1, 6)))
 }
 
-pub fn Dumpling.morsel(self) -> Morsel { Morsel { face: @rolls[@stars - 1], stars: @stars } }
+pub fn Dumpling.morsel(self) -> Morsel {
+  // The claims about scooping call this too, so they wouldn't notice if it lost a star.
+  claim result.stars == @stars
+
+  Morsel { face: @rolls[@stars - 1], stars: @stars }
+}
 
 pub fn Dumpling.is_up(self) -> Bool { @stage is :afloat | :split }
 

@@ -53,9 +53,15 @@ pub fn Meal.advance(edit self, step: Step, aim: Vector?) -> List<Floater> {
     any before in old @pot.floaters { before.id == burst.id and before.dumpling.has_warned(step) }
   }
 
-  // Each dumpling that shows has cooked for this step and no longer, so no warning is cut short.
+  // Each dumpling has cooked for this step and no longer, so no warning is cut short, and no star
+  // is lost under the broth. A new one starts out of sight.
   claim every after in @pot.floaters {
-    after.dumpling.stage == :under or after.follows_one_of(old @pot.floaters, step)
+    is_new = every before in old @pot.floaters { before.id != after.id }
+    if is_new {
+      after.dumpling.stage == :under
+    } else {
+      after.follows_one_of(old @pot.floaters, step)
+    }
   }
 
   // None leaves the pot without a warning, whether or not it's reported as burst.
