@@ -1,5 +1,7 @@
 import test_tabs { css }
+import ./currents { pot_radius }
 import ./player { lower_right, middle, sit_down }
+import ./pot { ladle_radius }
 
 with test_tabs
 
@@ -100,4 +102,19 @@ test "a key that's held does no more than one press of it, on any control" {
     expect screens[1] == screens[0]
     expect screens[2] == screens[0]
   }
+}
+
+test "each arrow takes the ladle to its own side of the pot, and no further" {
+  set_time_limit(3m)
+  var player = sit_down()
+  (key, heading) = each(
+    ("left", xy(-1.0, 0.0)),
+    ("right", xy(1.0, 0.0)),
+    ("up", xy(0.0, -1.0)),
+    ("down", xy(0.0, 1.0)),
+  )
+  player.tab.key_down(key)
+  player.boil(20)
+  rim = player.color_at(heading * (pot_radius - ladle_radius))
+  expect (rim.r, rim.g, rim.b) == (0xf0, 0xc5, 0x65)
 }

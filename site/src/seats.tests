@@ -93,3 +93,27 @@ test "a finger that slides off a bowl tips nothing, and a tap tips once" {
   player.tab.tap(css("#panda"))
   expect outlooks(player) == ["3 of 6", "0 of 6", "0 of 6"]
 }
+
+test "a ladleful of seven fills two bowls, and each is scored by itself" {
+  set_time_limit(5m)
+  var player = sit_down(layout: each(Layout.landscape, Layout.portrait), seed: 70)
+  player.boil(80)
+  for cluster in [middle, lower_right] {
+    player.scoop_at(cluster)
+    player.tip(:panda)
+  }
+
+  player.boil(486)
+  player.scoop_at(xy(98.0, -136.0))
+  expect player.tab.has_text(css("#panda"), "Panda has 2, 3, 3, 5, 6.")
+  expect player.hint() == "Choose a bowl for 2, 2, 2, 3, 4, 6, 6"
+
+  // The 4 makes a run with 9 stars. In the next bowl, the twos have 8 stars and the sixes have 7.
+  expect outlooks(player)[0] == "Scores 137"
+  player.tip(:panda)
+  expect player.tab.texts(css(".receipt strong")) == ["+137"]
+  expect player.tab.texts(css(".receipt li")).sorted()
+    == ["Pair 28", "Run of five 45", "Three alike 64"]
+  expect player.scoreboard()[0] == "137"
+  expect player.tab.has_text(css("#panda"), "Panda has nothing.")
+}

@@ -80,3 +80,29 @@ test "Space that's still held when the meal ends doesn't dismiss the tally" {
   tab.press("space")
   expect player.scoreboard() == ["0", "96", "0"]
 }
+
+test "each rank begins at its own score" {
+  ranks: List<Text> = [
+    "Well, it's soup now",
+    "Kitchen helper",
+    "Home cook",
+    "Night market favorite",
+    "Head chef",
+    "Dumpling legend",
+  ]
+  for i, points in [1, 600, 1100, 1500, 2000] {
+    expect verdict(points - 1) == ranks[i]
+    expect verdict(points) == ranks[i + 1]
+  }
+}
+
+test "a meal that's left alone ends with a tally of burst skins, and sets no record" {
+  set_time_limit(10m)
+  var player = sit_down(layout: :portrait, heat: :furious)
+  player.let_the_rest_burst()
+  expect player.tab.texts(css("dialog dl div"))
+    == ["Points 0", "Burst skins 96", "Bowls served 0", "Left unserved 0"]
+  expect player.tab.texts(css("hgroup"))
+    == ["Well, it's soup now A bowl needs six dumplings before it can score."]
+  expect player.tab.stored(:local, "records") is none
+}
