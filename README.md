@@ -9,7 +9,20 @@ been tried only in Chromium.
 
     stet run --watch                  # serves it at http://127.0.0.1:8080 (Node 22.15 or later)
     stet prove --thorough
-    stet test --thorough --scripts    # needs Chromium, and takes a few minutes
+    stet test --thorough --scripts    # needs Chromium, and takes about ten minutes
+
+## Open questions for the owner
+
+The spec doesn't settle these. Each says what the page does today.
+
+- Should a tap that's over within one frame scoop? It takes nothing, since nothing has glowed yet.
+  It could wait a frame, but would then take dumplings that weren't highlighted at the release.
+- Should a press that's held through a pause still scoop? It's forgotten, so letting go takes nothing
+  even though dumplings glow. A finger takes hold again as soon as it moves.
+- Should an unfinished meal outlast a reload? It's lost, and giving one up has no tally or record.
+- Should a ladleful that fills two bowls serve them in turn? Both score, but only the second is seen
+  being eaten, and one receipt lists the combinations of both.
+- Should Escape pause while a tooltip shows? The first press only closes the tooltip.
 
 ## How to play
 
@@ -25,8 +38,9 @@ been tried only in Chromium.
   double for matches, Fox for runs, and Frog for totals of 10 or 21.
 - A meal is 96 dumplings, and ends with a tally of points and burst skins. A burst costs nothing but
   the dumpling, and a bowl that isn't full scores nothing.
-- The browser keeps your best score at each of three heats. An address that ends in `?pot=42`, or
-  any other number or word, always gives the same dumplings, so a friend can try your pot.
+- The browser keeps your best score at each of three heats, from the moment that the meal is over.
+- An address that ends in `?pot=42`, or any other number or word, always gives the same dumplings,
+  so a friend can try your pot. Where they drift depends on the screen's frame rate too.
 
 ## The rules that it keeps
 
@@ -37,10 +51,11 @@ No proof says what the canvas shows. The tests read that back from its pixels, i
   ladle, and one that's under the broth is never marked. A scoop moves the marked ones into the
   ladle, and leaves the rest as they were.
 - Checked by the compiler, for every handler: only the frame loop cooks or marks a meal that's being
-  played, and only the release of the pointer or of Space scoops.
+  played, and only the two functions for letting go scoop. That those are called for the release of
+  the pointer or of Space, and for nothing else, is only tested.
 - Only tested: measuring the reach, and that the rim is drawn there; that the marked dumplings glow,
   split ones too, from the frame in which they're marked; and that a release does scoop, even if the
-  pointer has moved since the last frame. A tap that's over before anything has glowed takes nothing.
+  pointer has moved since the last frame, or a second finger has taken over.
 
 **Each full bowl is scored by its best division, using each dumpling at most once.**
 - Proved: tipping gives the chosen guest the ladle's own numbers and stars, in order, and changes
@@ -63,11 +78,12 @@ No proof says what the canvas shows. The tests read that back from its pixels, i
 
 It's also proved that the dumplings waiting, cooking, scooped, in bowls and burst always add up to
 96, and that a meal is over just when all 96 are in bowls or burst. A dumpling keeps its number while
-it's up, and gains one star with each dive.
+it's up, gains one star with each dive, is scooped with all of its stars, and doesn't split with
+fewer than three. A pot is chosen at random only if the address names none.
 
 The numbers and stars on the canvas, the rerolls, the controls, the pause, the figures on the page,
-the saved scores and that a meal does come to an end are only tested. Nothing checks how the sounds
-sound.
+the saved scores, that dumplings do surface and that a meal does come to an end are only tested.
+Nothing checks the sounds.
 
 ## The code
 
@@ -81,6 +97,7 @@ It's all in site/src.
 | Views | app, stage, seats, welcome, pause, help, tally, chips |
 
 The page tests play through player.tests, which runs a twin of the page's meal to know where to aim.
+In a crowded pot, the twin drifts a few pixels from the page within a minute.
 
 The page uses Stet's look, dialog, tooltips, shortcuts, icons and data_table. The arrows and Space
 are handled without widgets/shortcuts, which hears a key's press but not its release.

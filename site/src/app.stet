@@ -15,7 +15,7 @@ import ./words
 // So no handler can change what glows. The welcome card's pot is cooked ahead, and is never played.
 claim never uses Meal.advance except [stage.run, game.display_meal]
 
-// The ladle scoops only when it's released.
+// Only letting go of the ladle scoops. The page tests check which events let go of it.
 claim never uses Meal.scoop except [hand.release, hand.release_key]
 
 var is_help_open = false
