@@ -106,3 +106,18 @@ test "a meal that's left alone ends with a tally of burst skins, and sets no rec
     == ["Well, it's soup now A bowl needs six dumplings before it can score."]
   expect player.tab.stored(:local, "records") is none
 }
+
+test "if a record can't be saved, the tally still comes and the page says so just once" {
+  set_time_limit(10m)
+  var player = sit_down(layout: :portrait, heat: :furious)
+  tab = player.tab
+  notice = "Your changes couldn't be saved on this device."
+  tab.set_storage_full(true)
+  player.play_until_left(0)
+  player.let_the_rest_burst()
+  expect tab.has_text(css("body"), notice)
+  tab.click("Dismiss")
+  player.boil(10)
+  expect not tab.has_text(css("body"), notice)
+  expect tab.texts(css("dialog .major")) == ["Points 398", "Burst skins 0"]
+}
