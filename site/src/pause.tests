@@ -1,4 +1,4 @@
-import test_tabs { css, wait }
+import test_tabs { css, role, wait }
 import ./player { middle, sit_down }
 
 with test_tabs
@@ -53,4 +53,16 @@ test "holding Escape keeps the lid on" {
   tab.key_repeat("escape")
   tab.key_up("escape")
   expect tab.is_visible("The lid is on")
+}
+
+test "one press of Escape pauses, though a tooltip shows" {
+  set_time_limit(3m)
+  var player = sit_down()
+  player.boil(80)
+  player.tab.hover("Mute")
+  player.boil(10)
+  expect player.tab.texts(role(:tooltip)) == ["Mute"]
+  player.tab.press("escape")
+  expect player.tab.is_visible("The lid is on")
+  expect player.tab.texts(role(:tooltip)) == []
 }
