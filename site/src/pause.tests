@@ -1,4 +1,5 @@
 import test_tabs { css, role, wait }
+import ./bowls { Guest }
 import ./player { middle, sit_down }
 
 with test_tabs
@@ -65,4 +66,27 @@ test "one press of Escape pauses, though a tooltip shows" {
   player.tab.press("escape")
   expect player.tab.is_visible("The lid is on")
   expect player.tab.texts(role(:tooltip)) == []
+}
+
+test "one press of Escape pauses, whatever the pointer and the focus are on" {
+  set_time_limit(5m)
+  tab = sit_down(layout: :portrait).tab
+  tab.set_frame_rate(2)
+  tools = List.filled_by(tab.count(css(".toolbar button")), i => {
+    css(".toolbar button:nth-child({i + 1})")
+  })
+
+  buttons = tools + Guest.all.map(guest => css("#{guest.name}"))
+  expect buttons.size == tab.count(css("button"))
+  for pointed_at in buttons + [css("#play")] {
+    for focused in buttons {
+      tab.focus(focused)
+      tab.hover(pointed_at)
+      wait(500ms)
+      tab.press("escape")
+      expect tab.is_visible("The lid is on")
+      tab.press("escape")
+      expect not tab.is_visible("The lid is on")
+    }
+  }
 }
