@@ -3,7 +3,6 @@ import widgets/tooltips
 import ./game
 import ./hand
 import ./help { Help }
-import ./keyboard
 import ./meal { Meal }
 import ./pause { Paused }
 import ./sound
@@ -36,11 +35,7 @@ fn close_help() {
 }
 
 view Page() {
-  <main
-    class="light {game.layout.name}"
-    on.keydown={keyboard.press(event)}
-    on.keyup={keyboard.release(event)}
-  >
+  <main class="light {game.layout.name}">
     <header>
       <h1>"Dumpling Pot Dice"</h1>
       if game.phase != :welcome { <Scoreboard/> }

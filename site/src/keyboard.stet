@@ -1,4 +1,5 @@
 // Playing without a pointer.
+import browser
 import widgets/shortcuts { Command }
 import ./bowls { Guest }
 import ./game
@@ -32,26 +33,38 @@ task forget_keys {
   @held_arrows.clear()
 }
 
+// The window hears a key before anything on the page can keep it, as a tooltip does with Escape.
+task listen {
+  window.on_keydown(event => press(event), capture: true)
+  window.on_keyup(event => release(event), capture: true)
+}
+
 pub fn heading() -> Vector {
   var sum = Vector {}
   for _, arrow in @held_arrows { sum += arrow }
   sum.at_most(1.0)
 }
 
-pub fn press(event: KeyEvent) {
-  if game.phase != :playing or event.alt or event.ctrl or event.meta { return }
+fn press(event: KeyboardEvent) {
+  if game.phase != :playing or event.alt_key or event.ctrl_key or event.meta_key { return }
   if direction(event.key) is some(arrow) {
     event.prevent_default()
     @held_arrows[event.key] = arrow
   } else if event.key == " " {
     event.prevent_default()
     if not event.repeat { hand.press_key() }
-  } else if not event.repeat and @listener.press(event, commands) is some(command) {
+  } else if not event.repeat and command_for(event) is some(command) {
+    // Otherwise Escape would go on to close the dialog that it opens.
+    event.prevent_default()
     match command {
       :tip(guest) => hand.tip(guest)
       :pause => game.pause()
     }
   }
+}
+
+fn command_for(event: KeyboardEvent) -> Action? {
+  @listener.press(KeyEvent { key: event.key, code: event.code, shift: event.shift_key }, commands)
 }
 
 // For a dialog, which a key that's been down since before it opened would otherwise close.
@@ -60,7 +73,7 @@ pub fn ignore_if_held(event: KeyEvent) {
   if event.repeat and event.key is " " | "Escape" { event.prevent_default() }
 }
 
-pub fn release(event: KeyEvent) {
+fn release(event: KeyboardEvent) {
   _ = @held_arrows.swap_remove(event.key)
   if event.key == " " and game.phase == :playing {
     // Otherwise Space would also press whichever bowl was last clicked.
