@@ -29,7 +29,7 @@ test "the keys alone steer, scoop and tip, even while a bowl has the focus" {
     == ["Panda has nothing.", "Fox has 2, 5.", "Frog has 3, 6, 6."]
 }
 
-test "keys that were down when the meal paused are forgotten" {
+test "an arrow that was down when the meal paused is forgotten, and Space isn't" {
   set_time_limit(3m)
   var player = sit_down()
   tab = player.tab
@@ -41,7 +41,7 @@ test "keys that were down when the meal paused are forgotten" {
   tab.press("enter")
   player.boil(10)
   tab.key_up("space")
-  expect player.hint() == "Press and let go to scoop 3, 6, 6"
+  expect player.hint() == "Choose a bowl for 3, 6, 6"
 }
 
 test "while Space holds the ladle, the mouse neither moves it nor releases it" {

@@ -1,6 +1,6 @@
 import test_tabs { css, role, wait }
 import ./bowls { Guest }
-import ./player { middle, sit_down }
+import ./player { Player, middle, sit_down }
 
 with test_tabs
 
@@ -15,7 +15,7 @@ test "nothing cooks while the lid is on" {
   expect player.hint() == "Choose a bowl for 3, 6, 6"
 }
 
-test "leaving the tab pauses the meal, and drops a scoop that was half made" {
+test "leaving the tab pauses the meal, and keeps a scoop that was half made" {
   set_time_limit(3m)
   var player = sit_down(layout: :portrait)
   player.boil(80)
@@ -27,9 +27,8 @@ test "leaving the tab pauses the meal, and drops a scoop that was half made" {
   expect player.tab.is_visible("The lid is on")
   player.tab.press("escape")
   player.boil(1)
-  player.tab.pointer_up()
   expect player.scoreboard() == ["0", "96", "0"]
-  player.scoop_at(middle)
+  player.tab.pointer_up()
   expect player.scoreboard() == ["0", "93", "0"]
 }
 
@@ -89,4 +88,83 @@ test "one press of Escape pauses, whatever the pointer and the focus are on" {
       expect not tab.is_visible("The lid is on")
     }
   }
+}
+
+type Holder = mouse | finger | space
+
+// Space brings the ladle to the middle, unless it's already over the pot.
+fn hold_middle(player: Player, holder: Holder) {
+  match holder {
+    :mouse => {
+      player.point_at(middle)
+      player.tab.pointer_down()
+    }
+    :finger => player.touch(middle)
+    :space => player.tab.key_down("space")
+  }
+}
+
+fn let_go(player: Player, holder: Holder) {
+  match holder {
+    :mouse => player.tab.pointer_up()
+    :finger => player.tab.finger_up()
+    :space => player.tab.key_up("space")
+  }
+}
+
+// The ladle is held over 3, 6, 6.
+fn dip_ladle(holder: Holder) -> Player {
+  var player = sit_down(layout: :portrait)
+  player.boil(80)
+  hold_middle(player, holder)
+  player
+}
+
+fn expect_scoop(player: Player, holder: Holder) {
+  expect player.hint() == "Let go to scoop 3, 6, 6"
+  expect player.glowing() == [3, 6, 6]
+  let_go(player, holder)
+  expect player.hint() == "Choose a bowl for 3, 6, 6"
+  expect player.scoreboard() == ["0", "93", "0"]
+}
+
+test "a press that's held through a pause scoops when it's let go" {
+  set_time_limit(3m)
+  holder = Holder.all[each(0..3)]
+  var player = dip_ladle(holder)
+  player.tab.press("escape")
+  player.tab.press(if holder == :space { "enter" } else { "escape" })
+  player.boil(2)
+  expect_scoop(player, holder)
+}
+
+test "Space that's let go under the lid takes nothing, and nor does the Space that lifts it" {
+  set_time_limit(3m)
+  player = dip_ladle(:space)
+  player.tab.press("escape")
+  player.tab.key_up("space")
+  expect player.tab.is_visible("The lid is on")
+  player.tab.press("space")
+  expect player.scoreboard() == ["0", "96", "0"]
+  expect player.hint() == "Press and let go to scoop 3, 6, 6"
+  hold_middle(player, :mouse)
+  expect_scoop(player, :mouse)
+}
+
+// A tab can't let go while it's hidden. To the page, never letting go looks just the same.
+test "Space that's let go in another window takes nothing, and the next press works" {
+  set_time_limit(3m)
+  player = dip_ladle(:space)
+  player.tab.hide()
+  player.tab.show()
+  player.tab.click("Keep cooking")
+  expect player.scoreboard() == ["0", "96", "0"]
+  if each(true, false) {
+    hold_middle(player, :mouse)
+    player.tab.pointer_up()
+  } else {
+    player.tab.press("space")
+  }
+
+  expect player.hint() == "Choose a bowl for 3, 6, 6"
 }
