@@ -168,3 +168,108 @@ test "Space that's let go in another window takes nothing, and the next press wo
 
   expect player.hint() == "Choose a bowl for 3, 6, 6"
 }
+
+type Lid = escape | button | help | leaving
+type Lifting = escape | enter | space | button | outside
+
+// A mouse that's held down can't click.
+fn push(player: Player, target: Str, holder: Holder?) {
+  if holder == :mouse { player.tab.tap(target) } else { player.tab.click(target) }
+}
+
+fn put_lid_on(player: Player, lid: Lid, holder: Holder) {
+  match lid {
+    :escape => player.tab.press("escape")
+    :button => push(player, "Pause", holder)
+    :help => push(player, "How to play", holder)
+    :leaving => {
+      player.tab.hide()
+      player.tab.show()
+    }
+  }
+}
+
+fn lift_lid(player: Player, lifting: Lifting, holder: Holder?) {
+  tab = player.tab
+  match lifting {
+    :escape => tab.press("escape")
+    :enter | :space => tab.press_in(css("dialog .primary"), lifting.name)
+    :button => push(player, css("dialog .primary"), holder)
+    :outside => if holder == :mouse {
+      tab.finger_down(css("dialog"), 150.0, -8.0, finger: 2)
+      tab.finger_up(finger: 2)
+    } else {
+      tab.point_at(css("dialog"), 150.0, -8.0)
+      tab.pointer_down()
+      tab.pointer_up()
+    }
+  }
+}
+
+test "whatever holds the ladle through whichever pause, it scoops when it's let go" {
+  set_time_limit(3m)
+  (holder, lid) = (Holder.all[each(0..3)], Lid.all[each(0..4)])
+  var player = dip_ladle(holder)
+  for lifting in Lifting.all {
+    if holder == :space and lifting == :space { continue }
+    put_lid_on(player, lid, holder)
+    expect player.tab.is_visible(role(:dialog))
+    lift_lid(player, lifting, holder)
+    expect player.hint() == "Let go to scoop 3, 6, 6"
+  }
+
+  player.boil(2)
+  expect_scoop(player, holder)
+}
+
+test "whatever lets go in whichever pause, it takes nothing, and the next press works" {
+  set_time_limit(3m)
+  (holder, lid) = (Holder.all[each(0..3)], Lid.all[each(0..4)])
+  player = dip_ladle(holder)
+  for lifting in Lifting.all {
+    put_lid_on(player, lid, holder)
+    let_go(player, holder)
+    expect player.tab.is_visible(role(:dialog))
+    lift_lid(player, lifting, none)
+    expect player.scoreboard() == ["0", "96", "0"]
+    expect not player.tab.is_visible(role(:dialog))
+    expect not player.hint().starts_with("Let go")
+    hold_middle(player, holder)
+    expect player.hint() == "Let go to scoop 3, 6, 6"
+  }
+
+  expect_scoop(player, holder)
+}
+
+test "whichever release the page never hears, the ladle goes to the next thing that presses" {
+  set_time_limit(3m)
+  lost = each(0..3)
+  next = Holder.all[(lost + each(1, 2)) % 3]
+  player = dip_ladle(Holder.all[lost])
+  put_lid_on(player, :leaving, Holder.all[lost])
+  lift_lid(player, :escape, none)
+  hold_middle(player, next)
+  expect_scoop(player, next)
+}
+
+test "a touch that's canceled under the lid takes nothing, and the next press works" {
+  set_time_limit(3m)
+  player = dip_ladle(:finger)
+  player.tab.press("escape")
+  player.tab.cancel_touch()
+  player.tab.press("escape")
+  expect player.scoreboard() == ["0", "96", "0"]
+  hold_middle(player, :space)
+  expect_scoop(player, :space)
+}
+
+test "a press that's held from a meal that's given up takes nothing from the next" {
+  set_time_limit(3m)
+  var player = dip_ladle(:space)
+  player.tab.press("escape")
+  player.tab.click("Give up this meal")
+  player.tab.click("Start cooking")
+  player.boil(80)
+  player.tab.key_up("space")
+  expect player.hint() == "Press and let go to scoop 3, 6, 6"
+}
