@@ -1,4 +1,5 @@
 // The hand that holds the ladle, whether it's a mouse, a finger or the keyboard.
+import browser
 import ./bowls { Guest }
 import ./currents { pot_radius }
 import ./dumpling { Step }
@@ -9,6 +10,12 @@ import ./vector { Vector, xy }
 type Grip = loose | pointer(id: Int) | space_bar
 
 var grip = Grip.loose
+
+// The player has left the window since the press, and may have let go where the page can't hear.
+var is_in_doubt = false
+
+// A grip that's in doubt still scoops if it's released, but keeps nothing else from the ladle.
+live is_free = @grip == :loose or @is_in_doubt
 
 // This is measured from the middle of the pot.
 var pointing_at: Vector? = none
@@ -31,11 +38,38 @@ pub live aim = if game.phase == :playing and game.meal.ladle.is_empty() {
 
 pub live is_dipped = @grip != :loose and @aim is not none
 
-// A press that a pause interrupts is forgotten, since its release may never be heard.
+// A press outlasts a pause, but not its meal.
 task let_go {
-  restart on game.phase
+  restart on game.phase is :playing | :paused
 
   @grip = :loose
+}
+
+fn take_hold(holder: Grip) {
+  @grip = holder
+  @is_in_doubt = false
+}
+
+pub fn doubt_grip() { @is_in_doubt = true }
+
+// What the holder does next shows whether it was let go. That may be in a dialog, so this listens
+// at the window.
+task watch_holder {
+  window.on_keydown(
+    event => if event.key == " " { settle(:space_bar, event.repeat) },
+    capture: true,
+  )
+  window.on_pointerdown(event => settle(:pointer(event.pointer_id), false), capture: true)
+  window.on_pointermove(
+    event => if event.buttons == 0 { settle(:pointer(event.pointer_id), false) },
+    capture: true,
+  )
+}
+
+fn settle(holder: Grip, is_still_held: Bool) {
+  if @is_in_doubt and @grip == holder {
+    take_hold(if is_still_held { holder } else { :loose })
+  }
 }
 
 fn over_pot(point: Vector?) -> Vector? {
@@ -47,18 +81,18 @@ fn on_stage(event: PointerEvent) -> Vector {
 }
 
 pub fn press(event: PointerEvent) {
-  if event.button != 0 or @grip != :loose { return }
-  @grip = :pointer(event.id)
+  if event.button != 0 or not @is_free { return }
+  take_hold(:pointer(event.id))
   move(event)
 }
 
 pub fn move(event: PointerEvent) {
-  if @grip != :loose and @grip != :pointer(event.id) { return }
+  if not @is_free and @grip != :pointer(event.id) { return }
   @pointing_at = on_stage(event) - game.layout.pot()
   if game.layout.guest_at(on_stage(event)) is some(guest) { offer_to(guest) }
 
   // A finger can't hover. If it's moving the ladle it has hold of it, whenever it landed.
-  if event.touch and over_pot(@pointing_at) is not none { @grip = :pointer(event.id) }
+  if event.touch and over_pot(@pointing_at) is not none { take_hold(:pointer(event.id)) }
 }
 
 // An empty ladle scoops, and a loaded one is tipped if it has been dragged to a bowl.
@@ -83,8 +117,8 @@ pub fn leave() {
 }
 
 pub fn press_key() {
-  if @grip != :loose { return }
-  @grip = :space_bar
+  if not @is_free { return }
+  take_hold(:space_bar)
   @pointing_at = over_pot(@pointing_at) else Vector {}
 }
 

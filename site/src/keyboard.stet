@@ -26,7 +26,7 @@ table direction(key: Str) -> Vector? {
   else         => none
 }
 
-// A key that's let go during a pause may never be reported.
+// An arrow that's let go during a pause may never be reported.
 task forget_keys {
   restart on game.phase
 
@@ -75,9 +75,9 @@ pub fn ignore_if_held(event: KeyEvent) {
 
 fn release(event: KeyboardEvent) {
   _ = @held_arrows.swap_remove(event.key)
-  if event.key == " " and game.phase == :playing {
-    // Otherwise Space would also press whichever bowl was last clicked.
-    event.prevent_default()
-    hand.release_key()
-  }
+  if event.key != " " { return }
+
+  // Otherwise Space would also press whichever bowl was last clicked.
+  if game.phase == :playing { event.prevent_default() }
+  hand.release_key()
 }

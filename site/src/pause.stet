@@ -1,5 +1,6 @@
 import widgets/dialog
 import ./game
+import ./hand
 import ./keyboard
 
 // Nothing should burst while the player is looking at something else.
@@ -7,6 +8,7 @@ task pause_when_away {
   loop {
     await Window.wait_for(["blur", "visibilitychange"])
     game.pause()
+    hand.doubt_grip()
   }
 }
 

@@ -1,6 +1,6 @@
 import test_tabs { css, role, wait }
 import ./bowls { Guest }
-import ./player { Player, middle, sit_down }
+import ./player { Player, lower_right, middle, sit_down }
 
 with test_tabs
 
@@ -250,6 +250,19 @@ test "whichever release the page never hears, the ladle goes to the next thing t
   lift_lid(player, :escape, none)
   hold_middle(player, next)
   expect_scoop(player, next)
+}
+
+test "after the window is left, the mouse steers the ladle unless Space shows that it's held" {
+  set_time_limit(3m)
+  player = dip_ladle(:space)
+  put_lid_on(player, :leaving, :space)
+  lift_lid(player, :button, :space)
+  is_repeating = each(true, false)
+  if is_repeating { player.tab.key_repeat("space") }
+  player.point_at(lower_right)
+  expect player.glowing() == if is_repeating { [3, 6, 6] } else { [2, 5] }
+  player.tab.key_up("space")
+  expect player.hint() == "Choose a bowl for {if is_repeating { "3, 6, 6" } else { "2, 5" }}"
 }
 
 test "a touch that's canceled under the lid takes nothing, and the next press works" {
