@@ -77,6 +77,17 @@ pub fn Player.color_at(self, point: Vector) -> TestColor {
   @tab.color_at(css("#play"), @pixel(point).x, @pixel(point).y)
 }
 
+// Each number has its own ink, so this looks for one along a line through the dumpling's middle.
+pub fn Player.drawn_face(self, at: Vector) -> Int? {
+  inks = [0x2b2b33, 0x1663c7, 0x14803c, 0xc25200, 0x7d35c4, 0xd0164f]
+  for x in -10..=10 {
+    color = @color_at(at + xy(F64(x), 8.0))
+    if inks.find(color.r * 0x10000 + color.g * 0x100 + color.b) is some(i) { return i + 1 }
+  }
+
+  none
+}
+
 pub fn Player.hint(self) -> Text { @tab.texts(css(".hint")).join("") }
 
 // The numbers of the dumplings that have the highlight's color around them, on the canvas itself.

@@ -1,8 +1,8 @@
-import test_tabs { css }
+import test_tabs { css, wait }
 import ./layout { Layout }
 import ./paint/tableware
 import ./player { Player, lower_left, lower_right, middle, sit_down }
-import ./vector { xy }
+import ./vector { Vector, xy }
 
 with test_tabs
 
@@ -94,9 +94,9 @@ test "a finger that slides off a bowl tips nothing, and a tap tips once" {
   expect outlooks(player) == ["3 of 6", "0 of 6", "0 of 6"]
 }
 
-test "a ladleful of seven fills two bowls, and each is scored by itself" {
-  set_time_limit(5m)
-  var player = sit_down(layout: each(Layout.landscape, Layout.portrait), seed: 70)
+// Panda has five dumplings, and the ladle has seven.
+fn scoop_seven(layout: Layout) -> Player {
+  var player = sit_down(layout: layout, seed: 70)
   player.boil(80)
   for cluster in [middle, lower_right] {
     player.scoop_at(cluster)
@@ -105,15 +105,105 @@ test "a ladleful of seven fills two bowls, and each is scored by itself" {
 
   player.boil(486)
   player.scoop_at(xy(98.0, -136.0))
+
+  // The number on a dumpling that scored nothing is too small to read on a coarse screen.
+  (width, height) = if layout == :portrait { (390, 800) } else { (900, 600) }
+  player.tab.resize(width, height, pixel_ratio: 2.0)
+  player
+}
+
+fn spots(player: Player, guest: Guest, spread: F64 = 1.0) -> List<Vector> {
+  bowl = player.layout.bowl(guest) - player.layout.pot()
+  List.filled_by(6, number => bowl + tableware.spot(number) * spread)
+}
+
+fn drawn_faces(player: Player, guest: Guest) -> List<Int> {
+  spots(player, guest).filter_map(spot => player.drawn_face(spot))
+}
+
+// For each spot, the line of the receipt whose color the canvas has around it, or else a dash.
+fn ribbons(player: Player, guest: Guest) -> Text {
+  lines = spots(player, guest, spread: 1.5).map(edge => {
+    color = player.color_at(edge)
+    line = [0xff9ecb, 0x7fd8ff, 0xc3f25f].find(color.r * 0x10000 + color.g * 0x100 + color.b)
+    line.map(index => "{index + 1}") else "-"
+  })
+
+  lines.join("")
+}
+
+fn receipts(player: Player) -> List<Text> { player.tab.texts(css(".receipt")) }
+
+fn expect_first_bowl(player: Player) {
+  expect drawn_faces(player, :panda) == [3, 3, 2, 6, 5, 4]
+  expect ribbons(player, :panda) == "-11111"
+  expect receipts(player) == ["Bowl 1 of 2 +45 Run of five 45"]
+  expect player.scoreboard()[0] == "137"
+}
+
+fn expect_second_bowl(player: Player) {
+  expect drawn_faces(player, :panda) == [2, 6, 6, 3, 2, 2]
+  expect ribbons(player, :panda) == "122-11"
+  expect receipts(player) == ["Bowl 2 of 2 +92 Three alike 64 Pair 28"]
+  expect player.scoreboard()[0] == "137"
+}
+
+test "a ladleful of seven fills two bowls, and each is scored and eaten by itself" {
+  set_time_limit(5m)
+  var player = scoop_seven(each(Layout.landscape, Layout.portrait))
   expect player.tab.has_text(css("#panda"), "Panda has 2, 3, 3, 5, 6.")
   expect player.hint() == "Choose a bowl for 2, 2, 2, 3, 4, 6, 6"
 
   // The 4 makes a run with 9 stars. In the next bowl, the twos have 8 stars and the sixes have 7.
   expect outlooks(player)[0] == "Scores 137"
   player.tip(:panda)
-  expect player.tab.texts(css(".receipt strong")) == ["+137"]
-  expect player.tab.texts(css(".receipt li")).sorted()
-    == ["Pair 28", "Run of five 45", "Three alike 64"]
-  expect player.scoreboard()[0] == "137"
   expect player.tab.has_text(css("#panda"), "Panda has nothing.")
+
+  // A bowl is eaten in 48 frames, and its dumplings stay put for the first 21.
+  for frames in [0, 21] {
+    player.boil(frames)
+    expect_first_bowl(player)
+  }
+
+  player.boil(26)
+  expect receipts(player) == ["Bowl 1 of 2 +45 Run of five 45"]
+  for frames in [1, 21] {
+    player.boil(frames)
+    expect_second_bowl(player)
+  }
+
+  player.boil(27)
+  expect ribbons(player, :panda) == "------"
+  expect drawn_counts(player) == [0, 0, 0]
+  expect player.scoreboard()[0] == "137"
+}
+
+test "a pause stops the eating, which then goes on from where it was" {
+  set_time_limit(5m)
+  var player = scoop_seven(:portrait)
+  player.tip(:panda)
+  player.boil(10)
+  player.tab.press("escape")
+  wait(10s)
+  player.tab.press("escape")
+  expect_first_bowl(player)
+  player.boil(37)
+  expect ribbons(player, :panda) == "------"
+  player.boil(1)
+  expect_second_bowl(player)
+}
+
+test "a meal that's given up leaves no bowl to be eaten in the next" {
+  set_time_limit(5m)
+  var player = scoop_seven(:portrait)
+  player.tip(:panda)
+  player.boil(10)
+  player.tab.press("escape")
+  player.tab.click("Give up this meal")
+  player.tab.click("Start cooking")
+  for _ in 0..6 {
+    expect (ribbons(player, :panda), receipts(player)) == ("------", [])
+    expect player.scoreboard() == ["0", "96", "0"]
+    player.boil(18)
+  }
 }

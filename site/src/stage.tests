@@ -17,17 +17,6 @@ fn find(player: Player, id: Int) -> Floater? {
   player.twin.pot.floaters.first_where(it => it.id == id)
 }
 
-// Each number has its own ink, so this looks for one along a line through the dumpling's middle.
-fn drawn_face(player: Player, at: Vector) -> Int? {
-  inks = [0x2b2b33, 0x1663c7, 0x14803c, 0xc25200, 0x7d35c4, 0xd0164f]
-  for x in -10..=10 {
-    color = player.color_at(at + xy(F64(x), 8.0))
-    if inks.find(color.r * 0x10000 + color.g * 0x100 + color.b) is some(i) { return i + 1 }
-  }
-
-  none
-}
-
 // Counts the patches of gold along a dumpling's sash.
 fn drawn_stars(player: Player, at: Vector, scale: F64) -> Int {
   var stars = 0, was_gold = false
@@ -43,7 +32,7 @@ fn drawn_stars(player: Player, at: Vector, scale: F64) -> Int {
 
 // The number and the stars that the canvas shows there, as in "4***".
 fn drawn_dumpling(player: Player, at: Vector, scale: F64 = 1.0) -> Text {
-  face = drawn_face(player, at) else return "nothing"
+  face = player.drawn_face(at) else return "nothing"
   "{face}{"*".repeat(drawn_stars(player, at, scale))}"
 }
 
@@ -54,7 +43,7 @@ test "each dumpling that's up is drawn with its own number, and one that's under
   for floater in player.twin.pot.floaters {
     dumpling = floater.dumpling
     expected: Int? = if dumpling.is_up() { dumpling.morsel().face } else { none }
-    expect drawn_face(player, floater.position) == expected
+    expect player.drawn_face(floater.position) == expected
   }
 }
 
