@@ -20,7 +20,15 @@ pub fn Effect.is_feast_for(self, guest: Guest) -> Bool {
   @happening is :feast(serving) and serving.guest == guest
 }
 
-pub fn age(edit effects: List<Effect>, seconds: F64) {
-  for edit effect in effects { effect.seconds += seconds }
-  effects.retain(effect => effect.progress() < 1.0)
+pub type Effects { pub readonly showing: List<Effect> = [] }
+  // A guest has one placemat, where a second bowl would hide the first.
+  claim every guest: Guest { @showing.count(effect => effect.is_feast_for(guest)) <= 1 }
+
+pub fn Effects.new() -> Effects { Effects {} }
+
+pub fn Effects.add(edit self, take happening: Happening) { @showing.push(Effect { happening }) }
+
+pub fn Effects.age(edit self, seconds: F64) {
+  for edit effect in @showing { effect.seconds += seconds }
+  @showing.retain(effect => effect.progress() < 1.0)
 }

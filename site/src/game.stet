@@ -3,7 +3,7 @@ import fnv
 import router
 import ./bowls { Guest, Serving }
 import ./dumpling { Heat, Step }
-import ./effects { Effect, Happening }
+import ./effects { Effects, Happening }
 import ./layout { Layout }
 import ./meal { Meal }
 import ./records
@@ -20,7 +20,7 @@ pub var is_new_best = false
 // The seconds for which the pot has boiled, which the bubbles and the steam go by.
 pub var time = 0.0
 
-pub var playing_out = List<Effect>()
+pub var playing_out = Effects()
 
 // The bowls that the last ladleful filled.
 pub var just_served = List<Serving>()
@@ -58,7 +58,7 @@ pub fn start(heat: Heat) {
   @meal = Meal(seed, heat)
   @phase = :playing
   @is_new_best = false
-  @playing_out.clear()
+  @playing_out = Effects()
   @just_served.clear()
 }
 
@@ -73,23 +73,23 @@ pub fn resume() {
 pub fn leave() {
   @meal = display_meal()
   @phase = :welcome
-  @playing_out.clear()
+  @playing_out = Effects()
 }
 
 fn animate(take happening: Happening) {
   if @phase == :playing { sound.play(happening) }
-  @playing_out.push(Effect { happening })
+  @playing_out.add(happening)
 }
 
 pub fn advance(step: Step, aim: Vector?) {
   if @phase == :paused { return }
   seconds = F64(step) / 1000.0
   @time += seconds
-  effects.age(edit @playing_out, seconds)
+  @playing_out.age(seconds)
   for burst in @meal.advance(step, aim) { animate(:burst(burst.position)) }
   if @phase == :playing and step > 0 { announce_changes() }
   keep_record()
-  if @meal.is_over() and @playing_out.is_empty() { finish() }
+  if @meal.is_over() and @playing_out.showing.is_empty() { finish() }
 }
 
 fn announce_changes() {

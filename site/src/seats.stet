@@ -18,7 +18,7 @@ pub view Seat(guest: Guest) {
   live total = combinations.total(@all_bowls.of(guest))
 
   // The next bowl's total would look wrong on top of the one that's being eaten.
-  live is_eating = game.playing_out.any(effect => effect.is_feast_for(guest))
+  live is_eating = game.playing_out.showing.any(effect => effect.is_feast_for(guest))
 
   <button
     id={guest.name}

@@ -73,7 +73,7 @@ fn current_scene() -> Scene {
     ladle_at: hand.ladle_at,
     is_dipped: hand.is_dipped,
     offered_to: hand.offered_to,
-    effects: game.playing_out,
+    effects: game.playing_out.showing,
   }
 }
 
