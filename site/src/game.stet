@@ -1,9 +1,9 @@
 // The meal that's being played, and everything that can be done to it.
 import fnv
 import router
-import ./bowls { Guest, Serving }
+import ./bowls { Guest }
 import ./dumpling { Heat, Step }
-import ./effects { Effects, Happening }
+import ./effects { Effects, Feast, Happening }
 import ./layout { Layout }
 import ./meal { Meal }
 import ./records
@@ -22,8 +22,8 @@ pub var time = 0.0
 
 pub var playing_out = Effects()
 
-// The bowls that the last ladleful filled.
-pub var just_served = List<Serving>()
+// The last bowl that each guest has begun to eat, if that was since the last scoop.
+pub var receipts = List<Feast>()
 
 // However the player leaves a meal that's over, its score has been kept.
 tested claim if @meal.is_over() { records.best(@meal.heat) >= @meal.bowls.points() }
@@ -59,7 +59,7 @@ pub fn start(heat: Heat) {
   @phase = :playing
   @is_new_best = false
   @playing_out = Effects()
-  @just_served.clear()
+  @receipts.clear()
 }
 
 pub fn pause() {
@@ -77,8 +77,19 @@ pub fn leave() {
 }
 
 fn animate(take happening: Happening) {
-  if @phase == :playing { sound.play(happening) }
   @playing_out.add(happening)
+  begin_effects()
+}
+
+// A bowl's fanfare and its receipt come when its turn does.
+fn begin_effects() {
+  while @playing_out.begin_next() is some(happening) {
+    if @phase == :playing { sound.play(happening) }
+    if happening is :feast(feast) {
+      @receipts.retain(earlier => earlier.serving.guest != feast.serving.guest)
+      @receipts.push(feast)
+    }
+  }
 }
 
 pub fn advance(step: Step, aim: Vector?) {
@@ -86,10 +97,11 @@ pub fn advance(step: Step, aim: Vector?) {
   seconds = F64(step) / 1000.0
   @time += seconds
   @playing_out.age(seconds)
+  begin_effects()
   for burst in @meal.advance(step, aim) { animate(:burst(burst.position)) }
   if @phase == :playing and step > 0 { announce_changes() }
   keep_record()
-  if @meal.is_over() and @playing_out.showing.is_empty() { finish() }
+  if @meal.is_over() and @playing_out.is_empty() { finish() }
 }
 
 fn announce_changes() {
@@ -113,7 +125,7 @@ pub fn scoop() {
   taken = @meal.pot.floaters.filter(floater => floater.is_highlighted)
   if taken.is_empty() { return }
   @meal.scoop()
-  @just_served.clear()
+  @receipts.clear()
   for floater in taken { animate(:splash(floater.position)) }
 }
 
@@ -122,7 +134,9 @@ pub fn tip(guest: Guest) {
   served_before = @meal.bowls.served.size
   @meal.tip(guest)
   keep_record()
-  @just_served = @meal.bowls.served[served_before..]
-  if @just_served.is_empty() { animate(:pour(guest)) }
-  for serving in @just_served { animate(:feast(serving)) }
+  filled = @meal.bowls.served[served_before..]
+  if filled.is_empty() { animate(:pour(guest)) }
+  for i, serving in filled {
+    animate(:feast(Feast { serving, number: i + 1, out_of: filled.size }))
+  }
 }

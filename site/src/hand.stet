@@ -153,10 +153,11 @@ pub fn lift_from_bowl(guest: Guest, event: PointerEvent) {
   if event.touch and is_inside { tip(guest) }
 }
 
-// The ladle makes room for a receipt.
+// The ladle makes room for the receipts.
 fn resting_beside() -> Guest {
-  served = game.just_served.first() else return @offered_to
-  if served.guest == :frog { :panda } else { :frog }
+  if game.receipts.is_empty() { return @offered_to }
+  choices = [Guest.frog, :panda, :fox]
+  choices.first_where(guest => game.receipts.all(it => it.serving.guest != guest)) else @offered_to
 }
 
 // Over the pot the ladle never lags, since it has to agree with the highlight.

@@ -134,17 +134,19 @@ pub fn Player.tip(edit self, guest: Guest) {
 // The points, the dumplings left and the burst skins.
 pub fn Player.scoreboard(self) -> List<Text> { @tab.texts(css(".scoreboard dd")) }
 
-// Scoops the oldest dumpling that's up, with its neighbors, for each guest in turn.
-pub fn Player.play_until_left(edit self, left: Int) {
+// Scoops the oldest dumpling that's up, with its neighbors. Returns false if none is up.
+pub fn Player.serve_oldest(edit self, guest: Guest) -> Bool {
+  position = @twin.pot.floaters.first_where(it => it.dumpling.is_up())?.position else return false
+  @scoop_at(position)
+  @tip(guest)
+  true
+}
+
+// Serves each of these guests in turn.
+pub fn Player.play_until_left(edit self, left: Int, guests: [Guest] = Guest.all) {
   var turn = 0
   while @twin.left_to_cook() > left {
-    if @twin.pot.floaters.first_where(it => it.dumpling.is_up())?.position is some(position) {
-      @scoop_at(position)
-      @tip(Guest.all[turn % 3])
-      turn += 1
-    } else {
-      @boil(45)
-    }
+    if @serve_oldest(guests[turn % guests.size]) { turn += 1 } else { @boil(45) }
   }
 }
 

@@ -1,7 +1,8 @@
 // A button lies over each guest's placemat, and holds the words that go with their bowl.
-import ./bowls { Guest, Serving }
+import ./bowls { Guest }
 import ./combinations
 import ./division { bowl_size }
+import ./effects { Feast }
 import ./game
 import ./hand
 import ./words
@@ -45,19 +46,17 @@ pub view Seat(guest: Guest) {
 }
 
 // This takes the ladle's resting place beside the bowl, until the next scoop.
-pub view Receipt(servings: List<Serving>) {
-  first = servings.first() else return
-  corner = game.layout.seat(first.guest)
+pub view Receipt(feast: Feast) {
+  corner = game.layout.seat(feast.serving.guest)
 
   <div class="receipt" style.--left={corner.x} style.--top={corner.y}>
-    <strong>"+{servings.sum(serving => serving.points())}"</strong>
-    for i, serving in servings key i {
-      <ul>
-        for combination in serving.combinations key combination.places {
-          <li>"{combination.kind.label} " <b>{combination.points}</b></li>
-        }
-      </ul>
-    }
+    if feast.out_of > 1 { <div>"Bowl {feast.number} of {feast.out_of}"</div> }
+    <strong>"+{feast.serving.points()}"</strong>
+    <ul>
+      for combination in feast.serving.combinations key combination.places {
+        <li>"{combination.kind.label} " <b>{combination.points}</b></li>
+      }
+    </ul>
   </div>
 }
 

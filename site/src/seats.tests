@@ -112,21 +112,30 @@ fn scoop_seven(layout: Layout) -> Player {
   player
 }
 
-fn spots(player: Player, guest: Guest, spread: F64 = 1.0) -> List<Vector> {
-  bowl = player.layout.bowl(guest) - player.layout.pot()
-  List.filled_by(6, number => bowl + tableware.spot(number) * spread)
-}
-
+// A dumpling in a bowl is smaller than one in the pot, so its number is nearer to its middle.
 fn drawn_faces(player: Player, guest: Guest) -> List<Int> {
-  spots(player, guest).filter_map(spot => player.drawn_face(spot))
+  bowl = player.layout.bowl(guest) - player.layout.pot()
+  faces = List.filled_by(6, n => player.drawn_face(bowl + tableware.spot(n) - xy(0.0, 3.0)))
+  faces.filter_map(face => face)
 }
 
-// For each spot, the line of the receipt whose color the canvas has around it, or else a dash.
+// The line of the receipt that has the canvas's color at this point, counting from 1.
+fn line_at(player: Player, point: Vector) -> Int? {
+  color = player.color_at(point)
+  1 + try [0xff9ecb, 0x7fd8ff, 0xc3f25f].find(color.r * 0x10000 + color.g * 0x100 + color.b)
+}
+
+// For each spot, the line whose ribbon leaves it for the middle of the bowl, or else a dash.
 fn ribbons(player: Player, guest: Guest) -> Text {
-  lines = spots(player, guest, spread: 1.5).map(edge => {
-    color = player.color_at(edge)
-    line = [0xff9ecb, 0x7fd8ff, 0xc3f25f].find(color.r * 0x10000 + color.g * 0x100 + color.b)
-    line.map(index => "{index + 1}") else "-"
+  bowl = player.layout.bowl(guest) - player.layout.pot()
+  lines = List.filled_by(6, number => {
+    spot = tableware.spot(number)
+    for bend in [0.0, 0.11, -0.11] {
+      point = bowl + spot * 0.43 + xy(-spot.y, spot.x) * bend
+      if line_at(player, point) is some(line) { return "{line}" }
+    }
+
+    "-"
   })
 
   lines.join("")
@@ -136,7 +145,7 @@ fn receipts(player: Player) -> List<Text> { player.tab.texts(css(".receipt")) }
 
 fn expect_first_bowl(player: Player) {
   expect drawn_faces(player, :panda) == [3, 3, 2, 6, 5, 4]
-  expect ribbons(player, :panda) == "-11111"
+  expect ribbons(player, :panda) == "1-1111"
   expect receipts(player) == ["Bowl 1 of 2 +45 Run of five 45"]
   expect player.scoreboard()[0] == "137"
 }
@@ -159,20 +168,20 @@ test "a ladleful of seven fills two bowls, and each is scored and eaten by itsel
   player.tip(:panda)
   expect player.tab.has_text(css("#panda"), "Panda has nothing.")
 
-  // A bowl is eaten in 48 frames, and its dumplings stay put for the first 21.
+  // A bowl is gone in its 49th frame, and its dumplings stay put for the first 21.
   for frames in [0, 21] {
     player.boil(frames)
     expect_first_bowl(player)
   }
 
-  player.boil(26)
+  player.boil(27)
   expect receipts(player) == ["Bowl 1 of 2 +45 Run of five 45"]
   for frames in [1, 21] {
     player.boil(frames)
     expect_second_bowl(player)
   }
 
-  player.boil(27)
+  player.boil(28)
   expect ribbons(player, :panda) == "------"
   expect drawn_counts(player) == [0, 0, 0]
   expect player.scoreboard()[0] == "137"
@@ -187,7 +196,7 @@ test "a pause stops the eating, which then goes on from where it was" {
   wait(10s)
   player.tab.press("escape")
   expect_first_bowl(player)
-  player.boil(37)
+  player.boil(38)
   expect ribbons(player, :panda) == "------"
   player.boil(1)
   expect_second_bowl(player)
@@ -206,4 +215,36 @@ test "a meal that's given up leaves no bowl to be eaten in the next" {
     expect player.scoreboard() == ["0", "96", "0"]
     player.boil(18)
   }
+}
+
+// Scoops the oldest dumplings for this guest until a bowl is full. Returns the frames that it took.
+fn fill_bowl(edit player: Player, guest: Guest) -> Int {
+  served = player.twin.bowls.served.size
+  var frames = 0
+  while player.twin.bowls.served.size == served {
+    if not player.serve_oldest(guest) { player.boil(1) }
+    frames += 1
+  }
+
+  frames
+}
+
+test "play goes on while a guest eats, and only that guest's next bowl has to wait" {
+  set_time_limit(5m)
+  var player = sit_down()
+  player.boil(80)
+  _ = fill_bowl(edit player, :panda)
+  expect receipts(player) == ["+30 Total of 10 6 Three alike 24"]
+  var frames = fill_bowl(edit player, :panda)
+  expect player.scoreboard()[0] == "47"
+  expect (ribbons(player, :panda), receipts(player)) == ("221211", [])
+
+  frames += fill_bowl(edit player, :fox)
+  foxs = "+24 Total of 10 6 Run of three 18"
+  expect (ribbons(player, :fox), receipts(player)) == ("222111", [foxs])
+
+  player.boil(49 - frames)
+  expect ribbons(player, :panda) == "21211-"
+  expect receipts(player) == [foxs, "+17 Run of three 9 Pair 8"]
+  expect player.scoreboard()[0] == "71"
 }

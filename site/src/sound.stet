@@ -33,7 +33,7 @@ pub fn play(happening: Happening) {
       tone(:sine, 420.0, 180.0, 0.12, 0.16)
       tone(:sine, 1760.0, 1740.0, 0.25, 0.03, delay: 0.04)
     }
-    :feast(serving) => fanfare(serving.points())
+    :feast(feast) => fanfare(feast.serving.points())
   }
 }
 

@@ -34,7 +34,9 @@ pub view Stage() {
       <Welcome/>
     } else {
       for guest in Guest.all { <Seat guest={guest}/> }
-      <div role="status"><Receipt servings={game.just_served}/></div>
+      <div role="status">
+        for feast in game.receipts key feast { <Receipt feast={feast}/> }
+      </div>
     }
   </div>
 }

@@ -55,6 +55,28 @@ test "a first record is kept, though the player leaves before the tally comes" {
   expect player.tab.texts(css("#furious .best")) == ["Best 398"]
 }
 
+test "the tally waits for the last bowl to be eaten, and the record doesn't" {
+  set_time_limit(10m)
+  var player = sit_down(layout: :portrait, heat: :furious)
+  tab = player.tab
+  player.play_until_left(24)
+  player.play_until_left(0, guests: [:panda])
+  served = player.twin.bowls.served
+  points = player.twin.bowls.points()
+  expect tab.stored(:local, "records") == `{"best_by_heat":{"furious":` + "{points}" + `}}`
+
+  // A bowl takes 49 frames, so this sees each of those that are left just once.
+  var seen = List<Text>()
+  while not tab.is_visible(css("dialog")) {
+    seen.append(tab.texts(css(".receipt strong")))
+    player.boil(49)
+  }
+
+  expect seen.size == 2
+  expect seen == served[served.size - seen.size..].map(serving => "+{serving.points()}")
+  expect tab.texts(css("dialog .major"))[0] == "Points {points}"
+}
+
 test "a second meal that only ties the record isn't called the best yet" {
   set_time_limit(15m)
   first = sit_down(layout: :portrait, heat: :furious)

@@ -3,7 +3,7 @@ import browser
 import math { pi }
 import ../bowls { Guest }
 import ../dumpling { Stage }
-import ../effects { Effect }
+import ../effects { Effect, Feast }
 import ../layout { Layout }
 import ../meal { Meal }
 import ../vector { Vector }
@@ -122,7 +122,7 @@ fn Scene.paint_effect(self, pen: Pen, effect: Effect) {
   match effect.happening {
     :splash(at) => place(pen, @layout.pot() + at, () => flourishes.paint_splash(pen, progress))
     :burst(at) => place(pen, @layout.pot() + at, () => flourishes.paint_burst(pen, progress))
-    :feast(serving) => {
+    :feast(Feast { serving, .. }) => {
       bowl = @layout.bowl(serving.guest)
       mouth = @layout.head(serving.guest) + guests.mouth(serving.guest)
       place(pen, bowl, () => flourishes.paint_feast(pen, serving, mouth - bowl, progress))
