@@ -6,6 +6,7 @@ import ./help { Help }
 import ./meal { Meal }
 import ./pause { Paused }
 import ./sound
+import ./speaker { Speaker, WebAudio }
 import ./stage { Stage }
 import ./tally { Tally }
 import ./words
@@ -16,6 +17,11 @@ claim never uses Meal.advance except [stage.run, game.display_meal]
 
 // Only letting go of the ladle scoops. The page tests check which events let go of it.
 claim never uses Meal.scoop except [hand.release, hand.release_key]
+
+// No sound starts while the sound is off. package.stet leaves no other way to make one.
+claim before Speaker.start(_) { sound.is_on }
+
+with Speaker = WebAudio {}
 
 var is_help_open = false
 

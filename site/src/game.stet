@@ -8,6 +8,7 @@ import ./layout { Layout }
 import ./meal { Meal }
 import ./records
 import ./sound
+import ./speaker
 import ./vector { Vector }
 
 pub type Phase = welcome | playing | paused | finished
@@ -54,7 +55,7 @@ pub fn start(heat: Heat) {
   claim before Random.below(_) { router.query("pot") returned none }
 
   seed = router.query("pot").map(seed_for) else Random.below(1_000_000_000)
-  sound.wake()
+  speaker.wake()
   @meal = Meal(seed, heat)
   @phase = :playing
   @is_new_best = false

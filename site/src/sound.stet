@@ -3,24 +3,12 @@ import browser
 import storage
 import ./dumpling { Dumpling }
 import ./effects { Happening }
+import ./speaker { Speaker, Tone }
 
 live preference = storage.slot("sound", true)
 pub live is_on = @preference.value
 
-var audio: AudioContext? = none
-
 pub fn toggle() { @preference.set(not @is_on) }
-
-// A browser allows sound only after a click or a key press, so this is called from one.
-pub action wake() {
-  skip if running
-
-  if @audio is none and window.supports("AudioContext") { @audio = AudioContext() }
-  context = @audio else return
-
-  // If the browser refuses, the game goes on in silence.
-  await context.resume() catch _ {}
-}
 
 pub fn play(happening: Happening) {
   match happening {
@@ -54,16 +42,5 @@ fn fanfare(points: Int) {
 
 fn tone(shape: OscillatorType, from: F64, to: F64, seconds: F64, loudness: F64, delay: F64 = 0.0) {
   if not @is_on { return }
-  context = @audio else return
-  start = context.current_time + delay
-  oscillator = OscillatorNode(context, type: shape)
-  oscillator.frequency.set_value_at_time(from, start)
-  oscillator.frequency.exponential_ramp_to_value_at_time(to, start + seconds)
-  volume = GainNode(context)
-  volume.gain.set_value_at_time(loudness, start)
-  volume.gain.exponential_ramp_to_value_at_time(0.001, start + seconds)
-  oscillator.connect(volume)
-  volume.connect(context.destination)
-  oscillator.start(start)
-  oscillator.stop(start + seconds)
+  Speaker.start(Tone { shape, from, to, seconds, loudness, delay })
 }

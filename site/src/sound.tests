@@ -1,0 +1,39 @@
+import test_tabs
+import ./player { Player, lower_left, lower_right, middle, sit_down }
+
+type Ear {}
+
+Ear is Speaker {
+  fn start(self, _tone: Tone) {}
+}
+
+with test_tabs, Speaker = Ear {}
+
+// The pitch at which each tone began.
+fn heard() -> List<F64> { Speaker.start.calls.map(call => call.args.tone.from) }
+
+// It scores 30.
+fn fill_bowl(edit player: Player) {
+  for cluster in [middle, lower_right, lower_left] {
+    player.scoop_at(cluster)
+    player.tip(:panda)
+  }
+}
+
+test "a scoop, a tip, a full bowl, a split and a burst each sound, unless Mute was pressed" {
+  set_time_limit(5m)
+  var player = sit_down(layout: :portrait)
+  player.boil(80)
+  is_muted = each(true, false)
+  if is_muted { player.tab.click("Mute") }
+  earlier = heard().size
+  fill_bowl(edit player)
+  while player.scoreboard()[2] == "0" { player.boil(20) }
+  since = heard()[earlier..]
+  if is_muted {
+    expect since == []
+  } else {
+    for pitch in [220.0, 1760.0, 523.3, 210.0] { expect since.has(pitch) }
+    expect Speaker.start.calls.any(call => call.args.tone.shape == :sawtooth)
+  }
+}
