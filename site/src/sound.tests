@@ -37,3 +37,15 @@ test "a scoop, a tip, a full bowl, a split and a burst each sound, unless Mute w
     expect Speaker.start.calls.any(call => call.args.tone.shape == :sawtooth)
   }
 }
+
+test "Mute stops a fanfare's later notes" {
+  set_time_limit(3m)
+  var player = sit_down(layout: :portrait)
+  player.boil(80)
+  fill_bowl(edit player)
+  is_muted = each(true, false)
+  if is_muted { player.tab.click("Mute") }
+  player.boil(20)
+  fanfare = heard().filter(pitch => pitch > 520.0 and pitch < 1400.0)
+  expect fanfare == if is_muted { [523.3][..] } else { [523.3, 587.3, 659.3][..] }
+}
