@@ -19,7 +19,7 @@ claim never uses Meal.advance except [stage.run, game.display_meal]
 claim never uses Meal.scoop except [hand.release, hand.release_key]
 
 // No sound starts while the sound is off. package.stet leaves no other way to make one.
-claim before Speaker.start(tone) { sound.is_on and tone.delay == 0.0 }
+claim before Speaker.start(_) { sound.is_on }
 
 with Speaker = WebAudio {}
 

@@ -19,7 +19,7 @@ pub fn play(happening: Happening) {
     }
     :pour(_) => {
       tone(:sine, 420.0, 180.0, 0.12, 0.16)
-      tone(:sine, 1760.0, 1740.0, 0.25, 0.03, delay: 0.04)
+      tone_after(40ms, :sine, 1760.0, 1740.0, 0.25, 0.03)
     }
     :feast(feast) => fanfare(feast.serving.points())
   }
@@ -36,11 +36,25 @@ pub fn announce(changed: Dumpling) {
 fn fanfare(points: Int) {
   scale = [523.3, 587.3, 659.3, 784.0, 880.0, 1046.5, 1174.7, 1318.5]
   for i, pitch in scale[..min(2 + points / 30, scale.size)] {
-    tone(:triangle, pitch, pitch, 0.5, 0.12, delay: 0.075 * F64(i))
+    tone_after(75ms * i, :triangle, pitch, pitch, 0.5, 0.12)
   }
 }
 
-fn tone(shape: OscillatorType, from: F64, to: F64, seconds: F64, loudness: F64, delay: F64 = 0.0) {
+action tone_after(
+  delay: Duration,
+  shape: OscillatorType,
+  from: F64,
+  to: F64,
+  seconds: F64,
+  loudness: F64,
+) {
+  overlap if running
+
+  if delay > 0ms { await sleep(delay) }
+  tone(shape, from, to, seconds, loudness)
+}
+
+fn tone(shape: OscillatorType, from: F64, to: F64, seconds: F64, loudness: F64) {
   if not @is_on { return }
-  Speaker.start(Tone { shape, from, to, seconds, loudness, delay })
+  Speaker.start(Tone { shape, from, to, seconds, loudness })
 }

@@ -1,9 +1,12 @@
 // The only code that can make a sound. It's behind a port, so that a test can listen.
 import browser
 
-pub data Tone { shape: OscillatorType, from: F64, to: F64, seconds: F64, loudness: F64, delay: F64 }
+pub data Tone { shape: OscillatorType, from: F64, to: F64, seconds: F64, loudness: F64 }
 
-pub port Speaker { start(tone: Tone) }
+// A tone starts at once, since the sound might be off by any later time.
+pub port Speaker {
+  start(tone: Tone)
+}
 
 var audio: AudioContext? = none
 
@@ -22,9 +25,9 @@ pub data WebAudio {}
 
 pub WebAudio is Speaker {
   fn start(self, tone: Tone) {
-    Tone { shape, from, to, seconds, loudness, delay } = tone
+    Tone { shape, from, to, seconds, loudness } = tone
     context = speaker.audio else return
-    start = context.current_time + delay
+    start = context.current_time
     oscillator = OscillatorNode(context, type: shape)
     oscillator.frequency.set_value_at_time(from, start)
     oscillator.frequency.exponential_ramp_to_value_at_time(to, start + seconds)
