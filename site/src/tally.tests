@@ -1,5 +1,5 @@
 import test_tabs { css }
-import ./player { sit_down }
+import ./player { lower_left, lower_right, middle, sit_down }
 
 with test_tabs
 
@@ -53,6 +53,30 @@ test "a first record is kept, though the player leaves before the tally comes" {
   expect player.scoreboard() == ["398", "0", "0"]
   player.tab.reload()
   expect player.tab.texts(css("#furious .best")) == ["Best 398"]
+}
+
+test "a meal that's reloaded or given up before it's over has no tally, and sets no record" {
+  set_time_limit(3m)
+  var player = sit_down(layout: :portrait)
+  tab = player.tab
+  player.boil(80)
+  for cluster in [middle, lower_right, lower_left] {
+    player.scoop_at(cluster)
+    player.tip(:panda)
+  }
+
+  expect player.scoreboard() == ["30", "88", "0"]
+  if each(true, false) {
+    tab.reload()
+  } else {
+    tab.click("Pause")
+    tab.click("Give up this meal")
+  }
+
+  expect not tab.is_visible(css("dialog"))
+  expect tab.stored(:local, "records") is none
+  tab.click("Start cooking")
+  expect player.scoreboard() == ["0", "96", "0"]
 }
 
 test "the tally waits for the last bowl to be eaten, and the record doesn't" {
