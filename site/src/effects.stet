@@ -47,6 +47,7 @@ pub spec fn Effects.left_to_eat(self, guest: Guest) -> [Happening] {
 
 // It doesn't show until begin_next comes to it.
 pub fn Effects.add(edit self, take happening: Happening) {
+  claim identical(@showing, old @showing)
   claim every guest: Guest {
     added = [happening].filter(it => it.is_feast_for(guest))
     identical(@left_to_eat(guest), old @left_to_eat(guest) + added)
@@ -65,6 +66,12 @@ pub fn Effects.begin_next(edit self) -> Happening? {
   // No bowl is lost, eaten twice, or eaten before one that filled earlier.
   claim every guest: Guest { identical(@left_to_eat(guest), old @left_to_eat(guest)) }
 
+  // What it returns starts from the beginning, and nothing else changes on the screen.
+  claim match result {
+    some(happening) => identical(@showing, old @showing + [Effect { happening, seconds: 0.0 }])
+    none => identical(self, old self)
+  }
+
   // No guest is left idle with a bowl still to eat.
   claim if result is none {
     every guest: Guest {
@@ -77,7 +84,6 @@ pub fn Effects.begin_next(edit self) -> Happening? {
   happening
 }
 
-// What's waiting doesn't age, so it has all of its time when its turn comes.
 pub fn Effects.age(edit self, seconds: F64) {
   claim identical(@waiting, old @waiting)
 
@@ -86,6 +92,13 @@ pub fn Effects.age(edit self, seconds: F64) {
     after = Effect { ..before, seconds: before.seconds + seconds }
     if after.progress() < 1.0 {
       any effect in @showing { identical(effect, after) }
+    }
+  }
+
+  // Nothing starts over, or outstays its time.
+  claim every after in @showing {
+    after.progress() < 1.0 and any before in old @showing {
+      identical(after, Effect { ..before, seconds: before.seconds + seconds })
     }
   }
 
