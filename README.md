@@ -9,20 +9,7 @@ been tried only in Chromium.
 
     stet run --watch                  # serves it at http://127.0.0.1:8080 (Node 22.15 or later)
     stet prove --thorough
-    stet test --thorough --scripts    # needs Chromium, and takes about ten minutes
-
-## Open questions for the owner
-
-The spec doesn't settle these. Each says what the page does today.
-
-- Should a tap that's over within one frame scoop? It takes nothing, since nothing has glowed yet.
-  It could wait a frame, but would then take dumplings that weren't highlighted at the release.
-- Should a press that's held through a pause still scoop? It's forgotten, so letting go takes nothing
-  even though dumplings glow. A finger takes hold again as soon as it moves.
-- Should an unfinished meal outlast a reload? It's lost, and giving one up has no tally or record.
-- Should a ladleful that fills two bowls serve them in turn? Both score, but only the second is seen
-  being eaten, and one receipt lists the combinations of both.
-- Should Escape pause while a tooltip shows? The first press only closes the tooltip.
+    stet test --thorough --scripts    # needs Chromium and Python, and takes about ten minutes
 
 ## How to play
 
@@ -33,11 +20,25 @@ The spec doesn't settle these. Each says what the page does today.
 | Tip the ladle | Press a bowl, or drag to it | 1, 2 or 3 |
 | Pause | The pause button, or leave the window | Escape |
 
+- A tap that's over before anything has glowed takes nothing, and nor does a touch that the browser
+  cancels.
+- A press that's held through a pause goes on as before. One that's let go during the pause takes
+  nothing, and nor does the click or key that ends it.
+- The page can't hear a release in another window. So if you leave with the ladle dipped, it stays
+  dipped until the page learns otherwise, but it follows the mouse, and any new press takes it over.
+- One press of Escape pauses, whatever the pointer or the focus is on.
 - A bowl is served when it has six dumplings. What doesn't fit starts that guest's next bowl.
+- A full bowl scores at once, and play goes on while it's eaten. Each guest eats one bowl at a time,
+  in the order in which they filled, and doesn't wait for the other guests. A pause stops the eating.
+- A bowl's receipt comes when its turn does, and stays until the next scoop or that guest's next
+  bowl. If one ladleful filled several, it says which this is, as in "Bowl 1 of 2".
 - Each combination pays so much for every star in it. The page's help lists the prices. Panda pays
   double for matches, Fox for runs, and Frog for totals of 10 or 21.
 - A meal is 96 dumplings, and ends with a tally of points and burst skins. A burst costs nothing but
-  the dumpling, and a bowl that isn't full scores nothing.
+  the dumpling, and a bowl that isn't full scores nothing. The tally waits until the last bowl has
+  been eaten.
+- A reload loses an unfinished meal, and a meal that's given up before it's over has no tally or
+  record.
 - The browser keeps your best score at each of three heats, from the moment that the meal is over.
 - An address that ends in `?pot=42`, or any other number or word, always gives the same dumplings,
   so a friend can try your pot. Where they drift depends on the screen's frame rate too.
@@ -56,6 +57,8 @@ No proof says what the canvas shows. The tests read that back from its pixels, i
 - Only tested: measuring the reach, and that the rim is drawn there; that the marked dumplings glow,
   split ones too, from the frame in which they're marked; and that a release does scoop, even if the
   pointer has moved since the last frame, or a second finger has taken over.
+- Only tested: a press of the mouse, a finger or Space across a pause, for each way to pause and to
+  resume. test/lost_releases.py tries the releases that the page never hears.
 
 **Each full bowl is scored by its best division, using each dumpling at most once.**
 - Proved: tipping gives the chosen guest the ladle's own numbers and stars, in order, and changes
@@ -65,6 +68,19 @@ No proof says what the canvas shows. The tests read that back from its pixels, i
   more. The meal's points are the sum of its served bowls'.
 - Only tested: the prices themselves, which guest favors what, and that a press or a key chooses the
   right guest. The scores are also compared with a separate model that tries every partition.
+
+**Every full bowl is shown with the division that it was paid for, and is paid once.**
+- Proved: a guest is never eating two bowls at once. A bowl that joins a guest's line keeps its
+  place, isn't lost or repeated, loses none of its time by waiting, and isn't cut short.
+- Only tested: that each bowl that's served joins the line, and begins as soon as the one before it
+  ends; its ribbons and its receipt; that eating adds no points; and that the tally waits for it.
+
+**With the sound off, no sound starts.**
+- Proved, for every handler and task: a tone goes to the speaker only while the sound is on.
+- Checked by the compiler: only speaker.stet can use the browser's audio.
+- Only tested: that Mute turns the sound off, and that the game sends its tones when it's on.
+- Nothing checks speaker.stet itself, which starts a tone as soon as it's given one, or how the tones
+  sound. One that has already started plays out, for half a second at most.
 
 **A dumpling never bursts without first showing a split seam.**
 - Proved: one can burst only from being split, and only after two seconds of that on the game's
@@ -83,7 +99,6 @@ fewer than three. A pot is chosen at random only if the address names none.
 
 The numbers and stars on the canvas, the rerolls, the controls, the pause, the figures on the page,
 the saved scores, that dumplings do surface and that a meal does come to an end are only tested.
-Nothing checks the sounds.
 
 ## The code
 
@@ -92,7 +107,7 @@ It's all in site/src.
 | Part | Files |
 |-|-|
 | The rules, with no vars or views | combinations, division, dumpling, currents, pot, bowls, meal |
-| State and input | game, hand, keyboard, records, sound |
+| State and input | game, hand, keyboard, records, sound, speaker |
 | The picture | layout, effects, paint/ |
 | Views | app, stage, seats, welcome, pause, help, tally, chips |
 
@@ -100,4 +115,5 @@ The page tests play through player.tests, which runs a twin of the page's meal t
 In a crowded pot, the twin drifts a few pixels from the page within a minute.
 
 The page uses Stet's look, dialog, tooltips, shortcuts, icons and data_table. The arrows and Space
-are handled without widgets/shortcuts, which hears a key's press but not its release.
+are handled without widgets/shortcuts, which hears a key's press but not its release. Keys are heard
+at the window, since a tooltip would keep Escape from the page.
