@@ -2,7 +2,8 @@
 
 A dice game that keeps boiling. Dumplings bob up showing a number, sink, and come back rerolled and
 with one more star, until their seams split and they burst. Scoop them in clusters, and fill three
-guests' bowls with matches, runs and totals.
+guests' bowls with matches, runs and totals. Fill their orders in time for a bonus, which bursts eat
+into.
 
 It's a web page on a 2D canvas, written in Stet. Stet's pages are experimental, and this one has
 been tried only in Chromium.
@@ -34,14 +35,32 @@ been tried only in Chromium.
   bowl. If one ladleful filled several, it says which this is, as in "Bowl 1 of 2".
 - Each combination pays so much for every star in it. The page's help lists the prices. Panda pays
   double for matches, Fox for runs, and Frog for totals of 10 or 21.
-- A meal is 96 dumplings, and ends with a tally of points and burst skins. A burst costs nothing but
-  the dumpling, and a bowl that isn't full scores nothing. The tally waits until the last bowl has
-  been eaten.
+- A meal is 96 dumplings, and ends with a tally of points, burst skins, and orders filled and missed.
+  A bowl that isn't full scores nothing. The tally waits until the last bowl has been eaten.
+- Points and best scores include bonuses. The ranks are Kitchen helper from 1, Home cook from 800,
+  Night market favorite from 1,500, Head chef from 2,200 and Dumpling legend from 3,000.
 - A reload loses an unfinished meal, and a meal that's given up before it's over has no tally or
   record.
 - The browser keeps your best score at each of three heats, from the moment that the meal is over.
 - An address that ends in `?pot=42`, or any other number or word, always gives the same dumplings,
-  so a friend can try your pot. Where they drift depends on the screen's frame rate too.
+  and each guest the same series of orders, so a friend can try your pot. Where the dumplings drift
+  depends on the screen's frame rate too.
+
+### Orders and the bonus
+
+- Each guest always has one order of three numbers. Panda orders three alike, Fox a run of three, and
+  Frog three that total 10. A guest never orders the same numbers twice running.
+- An order lasts 45 seconds of play on Simmer, 30 on Boil and 20 on Furious, and a pause stops its
+  clock. Once it's filled or has run out, the next begins at once, with its full time.
+- One that runs out is missed, which costs nothing, and the bowl keeps its dumplings. Orders that are
+  still open when the meal is over are neither filled nor missed.
+- A bowl fills its guest's order if, when it's served, it holds all three numbers on separate
+  dumplings. It doesn't matter when they were poured, or how the bowl is divided. Any other bowl
+  leaves the order open, with its clock running.
+- If a ladleful fills several bowls, each is judged in turn, against the order that's open by then.
+- The table has one bonus, which starts each meal at 30. A bowl that fills an order earns it on top of
+  its best division, and never doubled. The bonus then rises by 30, to 150 at most.
+- Each burst lowers the bonus by 10, to 30 at least. Points that have been earned are never lost.
 
 ## The rules that it keeps
 
