@@ -1,0 +1,54 @@
+// What the guests order, and what it takes to fill an order.
+import random
+import ./bowls { Guest }
+import ./combinations { Face, Morsel }
+
+// From the lowest to the highest, so the same numbers are always written the same way.
+pub type Faces = [Face; 3]
+
+// `number` is how many orders the guest has placed before this one.
+pub data Order { number: Size, faces: Faces }
+
+table menu(guest: Guest) -> List<Faces> {
+  :panda => [[1, 1, 1], [2, 2, 2], [3, 3, 3], [4, 4, 4], [5, 5, 5], [6, 6, 6]]
+  :fox   => [[1, 2, 3], [2, 3, 4], [3, 4, 5], [4, 5, 6]]
+  :frog  => [[1, 3, 6], [1, 4, 5], [2, 2, 6], [2, 3, 5], [2, 4, 4], [3, 3, 4]]
+}
+
+pub spec fn Order.suits(self, guest: Guest) -> Bool {
+  (low, middle, high) = (@faces[0], @faces[1], @faces[2])
+  low <= middle <= high and match guest {
+    :panda => low == high
+    :fox => middle == low + 1 and high == low + 2
+    :frog => low + middle + high == 10
+  }
+}
+
+// Each order has a stream of the pot's seed to itself, and stream 0 rolls the dumplings. So nothing
+// that the player does can change either.
+fn draw(seed: Int, guest: Guest, number: Size, choices: [Faces]) -> Order {
+  var rng = random.stream(seed, 1 + 3 * number + Int(guest))
+  Order { number, faces: choices[rng.below(choices.size)] }
+}
+
+pub fn first_order(seed: Int, guest: Guest) -> Order {
+  claim result.suits(guest) and result.number == 0
+
+  draw(seed, guest, 0, menu(guest))
+}
+
+pub fn Order.next(self, seed: Int, guest: Guest) -> Order {
+  claim result.suits(guest) and result.number == @number + 1 and result.faces != @faces
+
+  draw(seed, guest, @number + 1, menu(guest).filter(faces => faces != @faces))
+}
+
+// Whether the bowl has a dumpling for this one of the three numbers, after those before it.
+pub fn Order.has_match(self, place: Int, bowl: [Morsel]) -> Bool {
+  face = @faces[place]
+  bowl.count(morsel => morsel.face == face) > @faces[..place].count(other => other == face)
+}
+
+pub fn Order.is_filled_by(self, bowl: [Morsel]) -> Bool {
+  @has_match(0, bowl) and @has_match(1, bowl) and @has_match(2, bowl)
+}

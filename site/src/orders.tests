@@ -1,0 +1,72 @@
+fn plain(faces: [Face]) -> List<Morsel> { faces.map(face => Morsel { face, stars: 1 }) }
+
+pub fn series(seed: Int, guest: Guest, count: Int) -> List<Faces> {
+  var order = first_order(seed, guest), placed = List<Faces>()
+  for _ in 0..count {
+    placed.push(order.faces)
+    order = order.next(seed, guest)
+  }
+
+  placed
+}
+
+// Every set of three numbers that the guest may order, from the ticket's words.
+fn allowed(guest: Guest) -> List<Faces> {
+  var found = List<Faces>()
+  for low in 1..=6 {
+    for middle in low..=6 {
+      for high in middle..=6 {
+        is_allowed = match guest {
+          :panda => low == high
+          :fox => (middle, high) == (low + 1, low + 2)
+          :frog => low + middle + high == 10
+        }
+
+        if is_allowed { found.push([low, middle, high]) }
+      }
+    }
+  }
+
+  found
+}
+
+test "a guest orders all that suits them and nothing else, and never the same twice running" (
+  seed: Int,
+  guest: Guest,
+) {
+  placed = series(seed, guest, 200)
+  expect placed.all(faces => allowed(guest).has(faces))
+  expect allowed(guest).all(faces => placed.has(faces))
+  for i in 1..placed.size { expect placed[i] != placed[i - 1] }
+}
+
+test "the first orders vary from pot to pot, and one guest's doesn't give away another's" {
+  openings = Set.of(List.filled_by(2000, seed => Guest.all.map(it => first_order(seed, it).faces)))
+  expect openings.size == 6 * 4 * 6
+}
+
+fn matches(faces: Faces, bowl: [Face]) -> List<Bool> {
+  List.filled_by(3, place => Order { number: 0, faces }.has_match(place, plain(bowl)))
+}
+
+test matches {
+  [6, 6, 6], [6, 6, 3, 5, 2] => [true, true, false]
+  [2, 4, 4], [4, 1, 1]       => [false, true, false]
+  [2, 3, 4], [4, 4, 4, 2]    => [true, false, true]
+  [2, 2, 6], [6, 2, 2, 2]    => [true, true, true]
+  [1, 3, 6], []              => [false, false, false]
+}
+
+test "a bowl fills an order if a dumpling can be taken out of it for each number" (
+  bowl: [Morsel; 6],
+  guest: Guest,
+) {
+  for faces in allowed(guest) {
+    var left = bowl.map(morsel => morsel.face)
+    for face in faces {
+      if left.find(face) is some(place) { _ = left.remove(place) }
+    }
+
+    expect Order { number: 0, faces }.is_filled_by(bowl) == (left.size == 3)
+  }
+}
