@@ -1,6 +1,7 @@
-// The three guests' bowls, and the full ones that have been served.
+// The three guests' bowls and orders, and the full bowls that have been served.
 import ./combinations { Family, Morsel }
 import ./division { Combination, bowl_size }
+import ./orders { Order, Orders }
 
 pub table Guest | label: Str | favorite: Family {
   panda         | "Panda"    | :matches
@@ -12,32 +13,38 @@ pub type Serving {
   pub readonly guest: Guest,
   pub readonly morsels: List<Morsel>,
   pub readonly combinations: List<Combination>,
+  // The order that was open when it was served, and what it earned from that.
+  pub readonly order: Order,
+  pub readonly bonus: Int,
 }
   claim @morsels.size == 6
   claim division.is_best_division(@combinations, @morsels, @guest.favorite)
 
-pub fn Serving.new(guest: Guest, take morsels: List<Morsel>) -> Serving {
+pub fn Serving.new(guest: Guest, take morsels: List<Morsel>, order: Order, bonus: Int) -> Serving {
   require morsels.size == bowl_size
 
   combinations = division.best_division(morsels, guest.favorite)
-  Serving { guest, morsels, combinations }
+  Serving { guest, morsels, combinations, order, bonus }
 }
 
-pub fn Serving.points(self) -> Int { division.score(@combinations) }
+pub fn Serving.points(self) -> Int { division.score(@combinations) + @bonus }
+
+pub fn Serving.has_filled_order(self) -> Bool { @bonus > 0 }
 
 pub type Bowls {
   waiting: [List<Morsel>; 3] = [[], [], []],
   pub readonly served: List<Serving> = [],
+  pub readonly orders: Orders,
 }
   // A full bowl is never left unscored.
   claim every bowl in @waiting { bowl.size < 6 }
 
-pub fn Bowls.new() -> Bowls { Bowls {} }
+pub fn Bowls.new(seed: Int) -> Bowls { Bowls { orders: Orders(seed) } }
 
 pub fn Bowls.of(self, guest: Guest) -> [Morsel] { @waiting[Int(guest)] }
 
 pub fn Bowls.points(self) -> Int {
-  claim result == @served.sum(serving => division.worth(serving.combinations))
+  claim result == @served.sum(serving => division.worth(serving.combinations) + serving.bonus)
 
   @served.sum(serving => serving.points())
 }
@@ -74,12 +81,16 @@ fn Bowls.add(edit self, guest: Guest, morsel: Morsel) {
 
   edit bowl = @waiting[Int(guest)]
   bowl.push(morsel)
-  if bowl.size == bowl_size { @served.push(Serving(guest, replace(edit bowl, []))) }
+  if bowl.size < bowl_size { return }
+  full = replace(edit bowl, [])
+  order = @orders.of(guest)
+  bonus = @orders.judge(guest, full)
+  @served.push(Serving(guest, full, order, bonus))
 }
 
-// What pouring these would score, or none if it wouldn't fill the bowl.
-pub fn Bowls.points_for(self, guest: Guest, morsels: [Morsel]) -> Int? {
-  var trial = Bowls { waiting: @waiting }
+// The bowls that pouring these would serve.
+pub fn Bowls.servings_for(self, guest: Guest, morsels: [Morsel]) -> List<Serving> {
+  var trial = self
   trial.pour(guest, morsels)
-  if trial.served.is_empty() { none } else { trial.points() }
+  trial.served[@served.size..]
 }

@@ -18,7 +18,7 @@ pub type Meal {
   tray: List<Dumpling>,
   pub readonly pot: Pot = Pot(),
   pub readonly ladle: List<Morsel> = [],
-  pub readonly bowls: Bowls = Bowls(),
+  pub readonly bowls: Bowls,
   pub readonly burst_skins: Int = 0,
   time_since_drop: Int = 0,
 }
@@ -26,10 +26,10 @@ pub type Meal {
   claim @tray.size + @pot.floaters.size + @ladle.size + @bowls.dumpling_count() + @burst_skins == 96
   claim every dumpling in @tray { dumpling.stage == :under }
 
-// The same seed gives the same dumplings, with the same rolls.
+// The same seed gives the same dumplings, with the same rolls, and the same series of orders.
 pub fn Meal.new(seed: Int, heat: Heat) -> Meal {
   var rng = random.new(seed)
-  Meal { heat, tray: List.filled_by(meal_size, _ => Dumpling.rolled(edit rng)) }
+  Meal { heat, tray: List.filled_by(meal_size, _ => Dumpling.rolled(edit rng)), bowls: Bowls(seed) }
 }
 
 pub fn Meal.left_to_cook(self) -> Int { @tray.size + @pot.floaters.size }

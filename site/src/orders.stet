@@ -1,4 +1,4 @@
-// What the guests order, and what it takes to fill an order.
+// What the guests order, what it takes to fill an order, and the bonus for doing so.
 import random
 import ./bowls { Guest }
 import ./combinations { Face, Morsel }
@@ -51,4 +51,33 @@ pub fn Order.has_match(self, place: Int, bowl: [Morsel]) -> Bool {
 
 pub fn Order.is_filled_by(self, bowl: [Morsel]) -> Bool {
   @has_match(0, bowl) and @has_match(1, bowl) and @has_match(2, bowl)
+}
+
+pub const lowest_bonus = 30
+pub const highest_bonus = 150
+pub const bonus_rise = 30
+
+pub type Bonus = Int where lowest_bonus <= it <= highest_bonus
+
+// The order that each guest has open, and the one bonus that they share.
+pub type Orders { seed: Int, open: [Order; 3], pub readonly bonus: Bonus = lowest_bonus }
+
+pub fn Orders.new(seed: Int) -> Orders {
+  Orders {
+    seed,
+    open: [first_order(seed, :panda), first_order(seed, :fox), first_order(seed, :frog)],
+  }
+}
+
+pub fn Orders.of(self, guest: Guest) -> Order { @open[Int(guest)] }
+
+fn Orders.take_next(edit self, guest: Guest) { @open[Int(guest)] = @of(guest).next(@seed, guest) }
+
+// Returns what a bowl that's being served earns from its guest's order, which may be nothing.
+pub fn Orders.judge(edit self, guest: Guest, bowl: [Morsel]) -> Int {
+  if not @of(guest).is_filled_by(bowl) { return 0 }
+  earned = @bonus
+  @bonus = min(earned + bonus_rise, highest_bonus)
+  @take_next(guest)
+  earned
 }

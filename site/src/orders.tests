@@ -1,4 +1,4 @@
-fn plain(faces: [Face]) -> List<Morsel> { faces.map(face => Morsel { face, stars: 1 }) }
+pub fn plain(faces: [Face]) -> List<Morsel> { faces.map(face => Morsel { face, stars: 1 }) }
 
 pub fn series(seed: Int, guest: Guest, count: Int) -> List<Faces> {
   var order = first_order(seed, guest), placed = List<Faces>()
@@ -8,6 +8,13 @@ pub fn series(seed: Int, guest: Guest, count: Int) -> List<Faces> {
   }
 
   placed
+}
+
+// The first pot in which the guest's orders begin with these.
+pub fn pot_with(guest: Guest, wanted: [Faces]) -> Int {
+  var seed = 0
+  while series(seed, guest, wanted.size) != wanted { seed += 1 }
+  seed
 }
 
 // Every set of three numbers that the guest may order, from the ticket's words.

@@ -80,6 +80,7 @@ kbd { position: absolute; top: 0.6em; right: 0.6em; background: #fff6; color: in
 .receipt li { display: flex; justify-content: space-between; margin: 0; color: #ff9ecb }
 .receipt li:nth-child(2) { color: #7fd8ff }
 .receipt li:nth-child(3) { color: #c3f25f }
+.receipt li.earned { color: var(--gold) }
 
 @keyframes pop {
   from { scale: 0.6 }

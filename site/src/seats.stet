@@ -56,6 +56,9 @@ pub view Receipt(feast: Feast) {
       for combination in feast.serving.combinations key combination.places {
         <li>"{combination.kind.label} " <b>{combination.points}</b></li>
       }
+      if feast.serving.has_filled_order() {
+        <li class="earned">"Order " <b>{feast.serving.bonus}</b></li>
+      }
     </ul>
   </div>
 }
@@ -64,6 +67,7 @@ pub view Receipt(feast: Feast) {
 fn describe_outlook(guest: Guest) -> Text {
   count = @all_bowls.of(guest).size + @on_offer.size
   if @on_offer.is_empty() { return "{count} of {bowl_size}" }
-  points = @all_bowls.points_for(guest, @on_offer) else return "Makes {count} of {bowl_size}"
-  "Scores {points}"
+  servings = @all_bowls.servings_for(guest, @on_offer)
+  if servings.is_empty() { return "Makes {count} of {bowl_size}" }
+  "Scores {servings.sum(serving => serving.points())}"
 }

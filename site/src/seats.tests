@@ -147,14 +147,14 @@ fn expect_first_bowl(player: Player) {
   expect drawn_faces(player, :panda) == [3, 3, 2, 6, 5, 4]
   expect ribbons(player, :panda) == "1-1111"
   expect receipts(player) == ["Bowl 1 of 2 +45 Run of five 45"]
-  expect player.scoreboard()[0] == "137"
+  expect player.scoreboard()[0] == "167"
 }
 
 fn expect_second_bowl(player: Player) {
   expect drawn_faces(player, :panda) == [2, 6, 6, 3, 2, 2]
   expect ribbons(player, :panda) == "122-11"
-  expect receipts(player) == ["Bowl 2 of 2 +92 Three alike 64 Pair 28"]
-  expect player.scoreboard()[0] == "137"
+  expect receipts(player) == ["Bowl 2 of 2 +122 Three alike 64 Pair 28 Order 30"]
+  expect player.scoreboard()[0] == "167"
 }
 
 test "a ladleful of seven fills two bowls, and each is scored and eaten by itself" {
@@ -164,7 +164,8 @@ test "a ladleful of seven fills two bowls, and each is scored and eaten by itsel
   expect player.hint() == "Choose a bowl for 2, 2, 2, 3, 4, 6, 6"
 
   // The 4 makes a run with 9 stars. In the next bowl, the twos have 8 stars and the sixes have 7.
-  expect outlooks(player)[0] == "Scores 137"
+  // The twos also fill Panda's order.
+  expect outlooks(player)[0] == "Scores 167"
   player.tip(:panda)
   expect player.tab.has_text(css("#panda"), "Panda has nothing.")
 
@@ -184,7 +185,7 @@ test "a ladleful of seven fills two bowls, and each is scored and eaten by itsel
   player.boil(28)
   expect ribbons(player, :panda) == "------"
   expect drawn_counts(player) == [0, 0, 0]
-  expect player.scoreboard()[0] == "137"
+  expect player.scoreboard()[0] == "167"
 }
 
 test "a pause stops the eating, which then goes on from where it was" {

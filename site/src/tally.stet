@@ -89,5 +89,8 @@ view Division(serving: Serving) {
         <span>"{combination.kind.label} " <small>"+{combination.points}"</small></span>
       </li>
     }
+    if serving.has_filled_order() {
+      <li><span>"Order " <small>"+{serving.bonus}"</small></span></li>
+    }
   </ul>
 }

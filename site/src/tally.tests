@@ -8,27 +8,28 @@ test "a meal ends with its tally, and a better score replaces the record for its
   set_time_limit(10m)
   var player = sit_down(layout: :portrait, heat: :furious)
   tab = player.tab
-  old_best = each(356, 358)
+  old_best = each(386, 388)
   tab.store(:local, "records", `{"best_by_heat":{"simmer":1200,"furious":` + "{old_best}" + `}}`)
   player.play_until_left(6)
   player.let_the_rest_burst()
 
   // 6 burst, 13 bowls of six and 12 unserved make 96.
   expect tab.texts(css("dialog dl div"))
-    == ["Points 357", "Burst skins 6", "Bowls served 13", "Left unserved 12"]
+    == ["Points 387", "Burst skins 6", "Bowls served 13", "Left unserved 12"]
   expect tab.texts(css("dialog h2")) == ["Kitchen helper"]
   expect tab.texts(css("tbody tr"))[..3] == [
     "Panda 6 ★ 6 ★ 6 ★ 6 ★ Four alike +48 48",
     "Fox 4 ★ 5 ★ 6 ★ Run of three +18 2 ★ 2 ★ Pair +4 22",
     "Frog 1 ★ 4 ★ 5 ★ Total of 10 +12 1 ★ 4 ★ 5 ★ Total of 10 +12 24",
   ]
+  expect tab.texts(css("tbody tr"))[5] == "Frog 3 ★ 4 ★ 4 ★ 5 ★ 5 ★ Total of 21 +40 Order +30 70"
   expect tab.texts(css("tbody td:last-child")).sum(cell => cell.to_int() else panic("{cell}"))
-    == 357
+    == 387
   expect tab.bounding_box(css("table")).width < tab.bounding_box(css("dialog")).width - 24.0
-  remark = if old_best == 356 {
+  remark = if old_best == 386 {
     "That's your best meal yet on Furious!"
   } else {
-    "Your best on Furious is 358."
+    "Your best on Furious is 388."
   }
 
   expect tab.texts(css("hgroup p")) == [remark]
@@ -42,7 +43,7 @@ test "a meal ends with its tally, and a better score replaces the record for its
   tab.reload()
   expect tab.texts(css("#simmer .best")) == ["Best 1,200"]
   expect tab.texts(css("#boil .best")) == []
-  expect tab.texts(css("#furious .best")) == ["Best {max(old_best, 357)}"]
+  expect tab.texts(css("#furious .best")) == ["Best {max(old_best, 387)}"]
 }
 
 test "a first record is kept, though the player leaves before the tally comes" {
@@ -50,9 +51,9 @@ test "a first record is kept, though the player leaves before the tally comes" {
   var player = sit_down(layout: :portrait, heat: :furious)
   player.play_until_left(0)
   expect player.hint() == "That was the last one!"
-  expect player.scoreboard() == ["398", "0", "0"]
+  expect player.scoreboard() == ["428", "0", "0"]
   player.tab.reload()
-  expect player.tab.texts(css("#furious .best")) == ["Best 398"]
+  expect player.tab.texts(css("#furious .best")) == ["Best 428"]
 }
 
 test "a meal that's reloaded or given up before it's over has no tally, and sets no record" {
@@ -104,7 +105,7 @@ test "the tally waits for the last bowl to be eaten, and the record doesn't" {
 test "a second meal that only ties the record isn't called the best yet" {
   set_time_limit(15m)
   first = sit_down(layout: :portrait, heat: :furious)
-  for remark in ["That's your best meal yet on Furious!", "Your best on Furious is 398."] {
+  for remark in ["That's your best meal yet on Furious!", "Your best on Furious is 428."] {
     var player = copy first
     player.play_until_left(0)
     player.let_the_rest_burst()
@@ -122,7 +123,7 @@ test "Space that's still held when the meal ends doesn't dismiss the tally" {
   player.let_the_rest_burst()
   tab.key_repeat("space")
   tab.key_up("space")
-  expect tab.texts(css("dialog .major")) == ["Points 398", "Burst skins 0"]
+  expect tab.texts(css("dialog .major")) == ["Points 428", "Burst skins 0"]
   tab.press("space")
   expect player.scoreboard() == ["0", "96", "0"]
 }
@@ -165,5 +166,5 @@ test "if a record can't be saved, the tally still comes and the page says so jus
   tab.click("Dismiss")
   player.boil(10)
   expect not tab.has_text(css("body"), notice)
-  expect tab.texts(css("dialog .major")) == ["Points 398", "Burst skins 0"]
+  expect tab.texts(css("dialog .major")) == ["Points 428", "Burst skins 0"]
 }
