@@ -49,6 +49,8 @@ pub fn Bowls.points(self) -> Int {
   @served.sum(serving => serving.points())
 }
 
+pub fn Bowls.orders_filled(self) -> Int { @served.count(serving => serving.has_filled_order()) }
+
 pub fn Bowls.unserved_count(self) -> Int { @of(:panda).size + @of(:fox).size + @of(:frog).size }
 
 pub spec fn Bowls.dumpling_count(self) -> Int { @unserved_count() + 6 * @served.size }
@@ -93,4 +95,13 @@ pub fn Bowls.servings_for(self, guest: Guest, morsels: [Morsel]) -> List<Serving
   var trial = self
   trial.pour(guest, morsels)
   trial.served[@served.size..]
+}
+
+pub fn Bowls.miss_order(edit self, guest: Guest) { @orders.miss(guest) }
+
+pub fn Bowls.lower_bonus(edit self, bursts: Size) { @orders.lower_bonus(bursts) }
+
+// No bowl has changed, whether it's waiting or served, whatever has become of the orders.
+pub spec fn Bowls.are_untouched_since(self, before: Bowls) -> Bool {
+  identical(@waiting, before.waiting) and identical(@served, before.served)
 }

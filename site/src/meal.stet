@@ -21,6 +21,9 @@ pub type Meal {
   pub readonly bowls: Bowls,
   pub readonly burst_skins: Int = 0,
   time_since_drop: Int = 0,
+  // For each guest's order. These change in every frame, so they're kept out of the bowls, whose
+  // every change makes the placemats score them again.
+  clocks: [Int; 3],
 }
   // No dumpling is ever lost, or counted twice.
   claim @tray.size + @pot.floaters.size + @ladle.size + @bowls.dumpling_count() + @burst_skins == 96
@@ -29,10 +32,18 @@ pub type Meal {
 // The same seed gives the same dumplings, with the same rolls, and the same series of orders.
 pub fn Meal.new(seed: Int, heat: Heat) -> Meal {
   var rng = random.new(seed)
-  Meal { heat, tray: List.filled_by(meal_size, _ => Dumpling.rolled(edit rng)), bowls: Bowls(seed) }
+  Meal {
+    heat,
+    tray: List.filled_by(meal_size, _ => Dumpling.rolled(edit rng)),
+    bowls: Bowls(seed),
+    clocks: [heat.time_open; 3],
+  }
 }
 
 pub fn Meal.left_to_cook(self) -> Int { @tray.size + @pot.floaters.size }
+
+// In milliseconds, until the guest's order runs out.
+pub fn Meal.time_left(self, guest: Guest) -> Int { @clocks[Int(guest)] }
 
 pub fn Meal.is_over(self) -> Bool {
   // The tally accounts for every dumpling.
@@ -73,14 +84,28 @@ pub fn Meal.advance(edit self, step: Step, aim: Vector?) -> List<Floater> {
   claim @pot.is_marked_for(if @ladle.is_empty() { aim } else { none })
 
   // Whatever has been scooped is safe from the heat.
-  claim identical(@ladle, old @ladle) and identical(@bowls, old @bowls)
+  claim identical(@ladle, old @ladle) and @bowls.are_untouched_since(old @bowls)
+
+  if not @is_over() {
+    for guest in Guest.all { @run_clock(guest, step) }
+  }
 
   burst = @pot.cook(step, @heat)
   @burst_skins += burst.size
+  @bowls.lower_bonus(burst.size)
   @top_up(step)
   @pot.stir(step)
   @pot.highlight(if @ladle.is_empty() { aim } else { none })
   burst
+}
+
+fn Meal.run_clock(edit self, guest: Guest, step: Step) {
+  if step < @time_left(guest) {
+    @clocks[Int(guest)] -= step
+  } else {
+    @bowls.miss_order(guest)
+    @clocks[Int(guest)] = @heat.time_open
+  }
 }
 
 fn Meal.top_up(edit self, step: Step) {
@@ -103,8 +128,10 @@ pub fn Meal.scoop(edit self) {
 
 pub fn Meal.tip(edit self, guest: Guest) {
   claim @bowls.follow_pouring(old @bowls, guest, old @ladle)
-  claim identical(self, Meal { ..old self, ladle: [], bowls: @bowls })
+  claim identical(self, Meal { ..old self, ladle: [], bowls: @bowls, clocks: @clocks })
 
+  order = @bowls.orders.of(guest)
   @bowls.pour(guest, @ladle)
   @ladle.clear()
+  if @bowls.orders.of(guest) != order { @clocks[Int(guest)] = @heat.time_open }
 }

@@ -56,11 +56,12 @@ pub fn Order.is_filled_by(self, bowl: [Morsel]) -> Bool {
 pub const lowest_bonus = 30
 pub const highest_bonus = 150
 pub const bonus_rise = 30
+pub const burst_cost = 10
 
 pub type Bonus = Int where lowest_bonus <= it <= highest_bonus
 
 // The order that each guest has open, and the one bonus that they share.
-pub type Orders { seed: Int, open: [Order; 3], pub readonly bonus: Bonus = lowest_bonus }
+pub type Orders { seed: Int, open: [Order; 3], pub readonly bonus: Bonus = lowest_bonus, pub readonly missed: Int = 0 }
 
 pub fn Orders.new(seed: Int) -> Orders {
   Orders {
@@ -80,4 +81,13 @@ pub fn Orders.judge(edit self, guest: Guest, bowl: [Morsel]) -> Int {
   @bonus = min(earned + bonus_rise, highest_bonus)
   @take_next(guest)
   earned
+}
+
+pub fn Orders.miss(edit self, guest: Guest) {
+  @missed += 1
+  @take_next(guest)
+}
+
+pub fn Orders.lower_bonus(edit self, bursts: Size) {
+  @bonus = max(@bonus - burst_cost * bursts, lowest_bonus)
 }
