@@ -19,9 +19,11 @@ pub type Serving {
 }
   claim @morsels.size == 6
   claim division.is_best_division(@combinations, @morsels, @guest.favorite)
+  claim if @order.is_held_by(@morsels) { 30 <= @bonus <= 150 } else { @bonus == 0 }
 
 pub fn Serving.new(guest: Guest, take morsels: List<Morsel>, order: Order, bonus: Int) -> Serving {
   require morsels.size == bowl_size
+  proved require if order.is_held_by(morsels) { 30 <= bonus <= 150 } else { bonus == 0 }
 
   combinations = division.best_division(morsels, guest.favorite)
   Serving { guest, morsels, combinations, order, bonus }
@@ -38,6 +40,21 @@ pub type Bowls {
 }
   // A full bowl is never left unscored.
   claim every bowl in @waiting { bowl.size < 6 }
+  // Each bowl was judged against one of its own guest's orders.
+  claim every serving in @served {
+    serving.order == orders.order_in_series(@orders.seed, serving.guest, serving.order.number)
+  }
+  // An order that has paid is closed for good, so none pays twice.
+  claim every serving in @served {
+    serving.bonus == 0 or serving.order.number < @orders.of(serving.guest).number
+  }
+  claim every later, serving in @served {
+    every earlier in @served[..later] {
+      earlier.bonus == 0
+        or earlier.guest != serving.guest
+        or earlier.order.number < serving.order.number
+    }
+  }
 
 pub fn Bowls.new(seed: Int) -> Bowls { Bowls { orders: Orders(seed) } }
 
@@ -65,13 +82,38 @@ pub spec fn Bowls.follow_pouring(self, before: Bowls, guest: Guest, morsels: [Mo
     and every other: Guest { other == guest or @of(other) == before.of(other) }
 }
 
+// Each bowl that's been served since `before` was judged in turn, against the order and the bonus
+// as the earlier ones left them. Nothing else has happened to the orders.
+pub spec fn Bowls.follow_judging(self, before: Bowls, guest: Guest) -> Bool {
+  if @served.size < before.served.size { return false }
+  newly_served = @served[before.served.size..]
+  (number, bonus) = (before.orders.of(guest).number, before.orders.bonus)
+  are_judged_in_turn = every i, serving in newly_served {
+    filled_earlier = newly_served[..i].count(it => it.bonus > 0)
+    serving.order.number == number + filled_earlier
+      and (serving.bonus == 0 or serving.bonus == min(bonus + 30 * filled_earlier, 150))
+  }
+
+  filled = newly_served.count(it => it.bonus > 0)
+  are_judged_in_turn
+    and @orders.of(guest).number == number + filled
+    and @orders.bonus == min(bonus + 30 * filled, 150)
+    and @orders.seed == before.orders.seed
+    and @orders.missed == before.orders.missed
+    and every other: Guest {
+      other == guest or @orders.of(other) == before.orders.of(other)
+    }
+}
+
 // A bowl is served as soon as it's full, and what doesn't fit starts the guest's next one.
 pub fn Bowls.pour(edit self, guest: Guest, morsels: [Morsel]) {
   claim @dumpling_count() == old @dumpling_count() + morsels.size
   claim @follow_pouring(old self, guest, morsels)
+  claim @follow_judging(old self, guest)
 
   for poured, morsel in morsels {
     invariant @follow_pouring(old self, guest, morsels[..poured])
+    invariant @follow_judging(old self, guest)
 
     @add(guest, morsel)
   }
@@ -80,6 +122,7 @@ pub fn Bowls.pour(edit self, guest: Guest, morsels: [Morsel]) {
 fn Bowls.add(edit self, guest: Guest, morsel: Morsel) {
   claim @dumpling_count() == old @dumpling_count() + 1
   claim @follow_pouring(old self, guest, [morsel])
+  claim @follow_judging(old self, guest)
 
   edit bowl = @waiting[Int(guest)]
   bowl.push(morsel)

@@ -8,10 +8,11 @@ pub const longest_step = 50
 pub type Step = Int where 0 <= it <= longest_step
 
 // The times are in milliseconds. The last is how long an order stays open.
-pub table Heat | label: Str | time_under: Int | time_afloat: Int | time_split: Int | time_open: Int {
-  simmer       | "Simmer"   | 1900            | 6000             | 4500 | 45_000
-  boil         | "Boil"     | 1400            | 4200             | 3000 | 30_000
-  furious      | "Furious"  | 1000            | 2700             | 2000 | 20_000
+pub table Heat | label: Str | time_under: Int | time_afloat: Int | time_split: Int
+    | time_open: Int {
+  simmer  | "Simmer"  | 1900 | 6000 | 4500 | 45_000
+  boil    | "Boil"    | 1400 | 4200 | 3000 | 30_000
+  furious | "Furious" | 1000 | 2700 | 2000 | 20_000
 }
 
 pub type Stage = under | afloat | split | burst

@@ -28,9 +28,15 @@ pub type Meal {
   // No dumpling is ever lost, or counted twice.
   claim @tray.size + @pot.floaters.size + @ladle.size + @bowls.dumpling_count() + @burst_skins == 96
   claim every dumpling in @tray { dumpling.stage == :under }
+  claim every left in @clocks { 0 < left <= @heat.time_open }
 
 // The same seed gives the same dumplings, with the same rolls, and the same series of orders.
 pub fn Meal.new(seed: Int, heat: Heat) -> Meal {
+  claim result.bowls.orders.seed == seed and result.bowls.orders.bonus == 30
+  claim every guest: Guest {
+    result.bowls.orders.of(guest).number == 0 and result.time_left(guest) == heat.time_open
+  }
+
   var rng = random.new(seed)
   Meal {
     heat,
@@ -86,6 +92,24 @@ pub fn Meal.advance(edit self, step: Step, aim: Vector?) -> List<Floater> {
   // Whatever has been scooped is safe from the heat.
   claim identical(@ladle, old @ladle) and @bowls.are_untouched_since(old @bowls)
 
+  // Each burst lowers the bonus by 10, and nothing else in a frame changes it.
+  claim @bowls.orders.bonus == max(old @bowls.orders.bonus - 10 * result.size, 30)
+
+  // An order is missed just when its time is up, and no clock runs once the meal is over.
+  spec passed = if (old self).is_over() { 0 } else { step }
+  claim every guest: Guest {
+    (left, order) = ((old self).time_left(guest) - passed, (old @bowls).orders.of(guest))
+    if left > 0 {
+      @time_left(guest) == left and @bowls.orders.of(guest) == order
+    } else {
+      @time_left(guest) == @heat.time_open and @bowls.orders.of(guest).number == order.number + 1
+    }
+  }
+
+  claim @bowls.orders.missed
+    == old @bowls.orders.missed + Guest.all.count(guest => (old self).time_left(guest) <= passed)
+  claim @bowls.orders.seed == old @bowls.orders.seed
+
   if not @is_over() {
     for guest in Guest.all { @run_clock(guest, step) }
   }
@@ -129,6 +153,17 @@ pub fn Meal.scoop(edit self) {
 pub fn Meal.tip(edit self, guest: Guest) {
   claim @bowls.follow_pouring(old @bowls, guest, old @ladle)
   claim identical(self, Meal { ..old self, ladle: [], bowls: @bowls, clocks: @clocks })
+  claim @bowls.follow_judging(old @bowls, guest)
+
+  // It scores just what the placemat was told that it would.
+  spec offer = (old @bowls).servings_for(guest, old @ladle)
+  claim @bowls.served == old @bowls.served + offer
+
+  // A new order has its full time, and every other clock runs on.
+  claim every seated: Guest {
+    is_new = @bowls.orders.of(seated).number != (old @bowls).orders.of(seated).number
+    @time_left(seated) == if is_new { @heat.time_open } else { (old self).time_left(seated) }
+  }
 
   order = @bowls.orders.of(guest)
   @bowls.pour(guest, @ladle)

@@ -43,6 +43,32 @@ pub fn Order.next(self, seed: Int, guest: Guest) -> Order {
   draw(seed, guest, @number + 1, menu(guest).filter(faces => faces != @faces))
 }
 
+// The guest's order with this number, in the pot with this seed.
+pub spec fn order_in_series(seed: Int, guest: Guest, number: Size) -> Order {
+  if number == 0 {
+    first_order(seed, guest)
+  } else {
+    order_in_series(seed, guest, number - 1).next(seed, guest)
+  }
+}
+
+// The rule as a player would put it. This shares no code with is_filled_by, which it checks.
+pub spec fn Order.is_held_by(self, bowl: [Morsel]) -> Bool {
+  any a in 0..6 {
+    any b in 0..6 {
+      any c in 0..6 {
+        bowl.size == 6
+          and a != b
+          and b != c
+          and a != c
+          and bowl[a].face == @faces[0]
+          and bowl[b].face == @faces[1]
+          and bowl[c].face == @faces[2]
+      }
+    }
+  }
+}
+
 // Whether the bowl has a dumpling for this one of the three numbers, after those before it.
 pub fn Order.has_match(self, place: Int, bowl: [Morsel]) -> Bool {
   face = @faces[place]
@@ -50,6 +76,9 @@ pub fn Order.has_match(self, place: Int, bowl: [Morsel]) -> Bool {
 }
 
 pub fn Order.is_filled_by(self, bowl: [Morsel]) -> Bool {
+  require bowl.size == 6
+  claim result == @is_held_by(bowl)
+
   @has_match(0, bowl) and @has_match(1, bowl) and @has_match(2, bowl)
 }
 
@@ -61,7 +90,17 @@ pub const burst_cost = 10
 pub type Bonus = Int where lowest_bonus <= it <= highest_bonus
 
 // The order that each guest has open, and the one bonus that they share.
-pub type Orders { seed: Int, open: [Order; 3], pub readonly bonus: Bonus = lowest_bonus, pub readonly missed: Int = 0 }
+pub type Orders {
+  pub readonly seed: Int,
+  open: [Order; 3],
+  pub readonly bonus: Bonus = lowest_bonus,
+  pub readonly missed: Int = 0,
+}
+  // However the meal is played, each guest's orders are the pot's own.
+  claim every guest: Guest {
+    order = @open[Int(guest)]
+    order.suits(guest) and order == order_in_series(@seed, guest, order.number)
+  }
 
 pub fn Orders.new(seed: Int) -> Orders {
   Orders {
@@ -76,6 +115,8 @@ fn Orders.take_next(edit self, guest: Guest) { @open[Int(guest)] = @of(guest).ne
 
 // Returns what a bowl that's being served earns from its guest's order, which may be nothing.
 pub fn Orders.judge(edit self, guest: Guest, bowl: [Morsel]) -> Int {
+  require bowl.size == 6
+
   if not @of(guest).is_filled_by(bowl) { return 0 }
   earned = @bonus
   @bonus = min(earned + bonus_rise, highest_bonus)
