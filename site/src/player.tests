@@ -20,9 +20,16 @@ pub const welcome_time = 100ms
 
 pub data Player { tab: BrowserTab, twin: Meal, layout: Layout, scale: F64 }
 
+pub table window_size(layout: Layout) -> (Int, Int) {
+  :landscape => (900, 600)
+  :panorama  => (800, 360)
+  :portrait  => (390, 800)
+}
+
 pub fn sit_down(layout: Layout = :landscape, heat: Heat = :boil, seed: Int = 7) -> Player {
   tab = open_tab("/?pot={seed}")
-  if layout == :portrait { tab.resize(390, 800) } else { tab.resize(900, 600) }
+  (width, height) = window_size(layout)
+  tab.resize(width, height)
   tab.set_frame_rate(20)
   wait(welcome_time)
   tab.click(css("#{heat.name}"))

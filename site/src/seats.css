@@ -68,7 +68,7 @@ kbd { position: absolute; top: 0.6em; right: 0.6em; background: #fff6; color: in
   border-radius: 0.8em;
   background: #0a1f24;
   font-size: calc(16 * var(--unit));
-  line-height: 1.3;
+  line-height: 1.15;
   text-align: center;
   white-space: nowrap;
   pointer-events: none;
@@ -86,6 +86,22 @@ kbd { position: absolute; top: 0.6em; right: 0.6em; background: #fff6; color: in
   from { scale: 0.6 }
 }
 
+/* The longest receipt has six lines, which have to fit in a placemat's height. */
+:global(.panorama) .receipt {
+  display: flex;
+  flex-wrap: wrap;
+  justify-content: space-around;
+  align-items: baseline;
+  width: calc(390 * var(--unit));
+  padding-block: 0.1em 0.25em;
+  font-size: calc(33 * var(--unit));
+}
+
+:global(.panorama) .receipt strong { font-size: 1.5em }
+:global(.panorama) .receipt ul { width: 100% }
+:global(.panorama) .seat { font-size: calc(30 * var(--unit)) }
+:global(.panorama) .caption { inset: 56% auto auto 28% }
+
 @media (orientation: portrait) {
   .receipt {
     left: calc(var(--left) * var(--unit));
@@ -94,6 +110,9 @@ kbd { position: absolute; top: 0.6em; right: 0.6em; background: #fff6; color: in
     width: calc(230 * var(--unit));
     font-size: calc(21 * var(--unit));
   }
+
+  /* Any taller, and the longest would reach into the pot. */
+  .receipt strong { font-size: 1.9em }
 
   .seat { font-size: calc(25 * var(--unit)) }
   .caption { inset: 80.5% 0 auto }

@@ -1,7 +1,7 @@
 import test_tabs { css, wait }
 import ./layout { Layout }
 import ./paint/tableware
-import ./player { Player, lower_left, lower_right, middle, sit_down }
+import ./player { Player, lower_left, lower_right, middle, sit_down, window_size }
 import ./vector { Vector, xy }
 
 with test_tabs
@@ -19,7 +19,7 @@ fn drawn_counts(player: Player) -> List<Int> {
 
 test "a bowl fills, scores what it offered, and keeps what didn't fit" {
   set_time_limit(3m)
-  var player = sit_down(layout: each(Layout.landscape, Layout.portrait))
+  var player = sit_down(layout: each(Layout.landscape, Layout.panorama, Layout.portrait))
   player.boil(80)
   player.scoop_at(middle)
   player.tip(:panda)
@@ -38,6 +38,7 @@ test "a bowl fills, scores what it offered, and keeps what didn't fit" {
   expect player.tab.has_text(css("#panda"), "Panda has 2, 5.")
   expect player.tab.texts(css(".receipt strong")) == ["+30"]
   expect player.tab.texts(css(".receipt li")).sorted() == ["Three alike 24", "Total of 10 6"]
+  expect player.tab.bounding_boxes(css(".receipt li")).all(line => line.height > 12.0)
   expect player.tab.texts(css(".sum")) == []
   player.boil(50)
   expect player.tab.texts(css(".sum")) == ["total 7"]
@@ -57,7 +58,7 @@ test "a ladle is tipped only once, however often the bowls are pressed" {
 
 test "a loaded ladle can be dragged to a bowl" {
   set_time_limit(3m)
-  var player = sit_down()
+  var player = sit_down(layout: each(Layout.landscape, Layout.panorama))
   player.boil(80)
   player.scoop_at(middle)
   player.tab.pointer_down()
@@ -107,7 +108,7 @@ fn scoop_seven(layout: Layout) -> Player {
   player.scoop_at(xy(98.0, -136.0))
 
   // The number on a dumpling that scored nothing is too small to read on a coarse screen.
-  (width, height) = if layout == :portrait { (390, 800) } else { (900, 600) }
+  (width, height) = window_size(layout)
   player.tab.resize(width, height, pixel_ratio: 2.0)
   player
 }

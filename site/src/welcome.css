@@ -47,3 +47,6 @@ button { height: auto; min-height: 0; padding: 0.6em 0.2em; font-size: inherit }
 
   h2 { font-size: 1.5em }
 }
+
+/* A panorama has that room after all. */
+:global(.panorama) .welcome { right: 0; width: 61% }

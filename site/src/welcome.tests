@@ -31,3 +31,15 @@ test "the welcome card fits every shape of window, with three records on it" {
     }
   }
 }
+
+test "on a wide phone, the welcome card is clear of the pot" {
+  set_time_limit(3m)
+  tab = open_tab("/")
+  (width, height) = each((800, 360), (844, 390), (740, 360))
+  tab.resize(width, height)
+  expect_card_fits(tab)
+
+  // The pot and its handles end within a square at the stage's left.
+  stage = tab.bounding_box(css("#play"))
+  expect tab.bounding_box(css(".welcome")).x >= stage.x + stage.height
+}

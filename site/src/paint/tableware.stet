@@ -22,7 +22,7 @@ pub fn paint_placemat(pen: Pen, layout: Layout, guest: Guest) {
   pen.round_rect(corner.x, corner.y, layout.seat_width, layout.seat_height, 18)
   brush.fill(pen, "#ead6a8")
   pen.clip()
-  for slat in 1..40 {
+  for slat in 1..80 {
     top = corner + xy(10.0 * F64(slat), 0.0)
     brush.line(pen, top, top + xy(0.0, layout.seat_height), "#a9853f22", 1.5)
   }
