@@ -34,7 +34,7 @@ h2 { font-family: var(--font-heading) }
 /* These match the sizes in layout.stet. */
 .landscape { --stage-width: 1280; --stage-height: 720 }
 .panorama { --stage-width: 1920; --stage-height: 720 }
-.portrait { --stage-width: 720; --stage-height: 1270 }
+.portrait { --stage-width: 720; --stage-height: 1292 }
 
 .tabletop {
   container-type: size;

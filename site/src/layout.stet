@@ -3,10 +3,10 @@ import math { pi }
 import ./bowls { Guest }
 import ./vector { Vector, xy }
 
-pub table Layout | width: F64 | height: F64 | seat_width: F64 | seat_height: F64 {
-  landscape      | 1280.0     | 720.0       | 400.0           | 228.0
-  panorama       | 1920.0     | 720.0       | 800.0           | 228.0
-  portrait       | 720.0      | 1270.0      | 230.0           | 408.0
+pub table Layout | width: F64 | height: F64 | seat_width: F64 | seat_height: F64 | head_scale: F64 {
+  landscape      | 1280.0     | 720.0       | 400.0           | 228.0            | 0.72
+  panorama       | 1920.0     | 720.0       | 800.0           | 228.0            | 1.0
+  portrait       | 720.0      | 1292.0      | 230.0           | 430.0            | 0.72
 }
 
 // This agrees with the stylesheets' `orientation`, by which a square is a portrait. A panorama is
@@ -38,8 +38,9 @@ pub fn Layout.guest_at(self, point: Vector) -> Guest? {
 pub fn Layout.bowl(self, guest: Guest) -> Vector { @seat(guest) + xy(115.0, 114.0) }
 
 pub table Layout.head(self, guest: Guest) -> Vector {
-  :landscape or :panorama | _ => @seat(guest) + xy(312.0, 76.0)
-  :portrait               | _ => @seat(guest) + xy(115.0, 278.0)
+  :landscape | _ => @seat(guest) + xy(310.0, 43.0)
+  :panorama  | _ => @seat(guest) + xy(329.0, 76.0)
+  :portrait  | _ => @seat(guest) + xy(46.0, 256.0)
 }
 
 // The ladle waits between the pot and a bowl, where its load hides nothing.

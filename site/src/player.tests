@@ -161,3 +161,26 @@ pub fn Player.let_the_rest_burst(edit self) {
   while not @twin.is_over() { @boil(20) }
   @boil(62)
 }
+
+// These pots both open with 6, 6, 3, 5, 2 for Panda, who orders three sixes. The third cluster is
+// 6, 5, 2 in one, and 5, 2, 6 in the other.
+pub const pot_with_six_first = 82006
+pub const pot_with_six_last = 32193
+
+// Gives the guest the five dumplings of the first two clusters, which takes 82 frames.
+pub fn Player.serve_five(edit self, guest: Guest) {
+  @boil(80)
+  for cluster in [middle, lower_right] {
+    @scoop_at(cluster)
+    @tip(guest)
+  }
+}
+
+// Panda has 6, 6, 6, 3, 1 and orders sixes, and then twos. The ladle has 2, 4, 4, 2, 3, 2, 2.
+pub fn scoop_two_orders(layout: Layout) -> Player {
+  var player = sit_down(layout: layout, seed: 258429)
+  player.serve_five(:panda)
+  player.boil(477)
+  player.scoop_at(xy(76.0, -126.0))
+  player
+}

@@ -21,21 +21,28 @@
 
 .offered:hover { box-shadow: 0 0 0 4px #5ff2d0, 0 0 24px #5ff2d088 }
 
+/* Each layout's sizes are in ems of its placemat's font, so they keep step with the canvas. */
 .caption {
   position: absolute;
-  inset: 56% 2% auto 57%;
+  inset: 3.55em 0.3em 0 11.3em;
   display: grid;
-  justify-items: center;
-  gap: 0.2em;
+  grid-template: 1.15em 3.9em 1fr / minmax(0, 1fr);
   text-align: center;
+  white-space: nowrap;
 }
 
-.outlook {
-  padding: 0.15em 0.5em;
+.favorite { font-size: 0.9em }
+.forecast { display: flex; flex-direction: column; justify-content: center; align-items: center; gap: 0.05em }
+
+.outlook, .promise {
+  padding-inline: 0.5em;
   border-radius: 0.8em;
-  font-size: max(11px, 0.85em);
+  line-height: 1.25;
 }
 
+.outlook { font-size: max(11px, 0.9em) }
+
+.promise { background: var(--gold); box-shadow: inset 0 0 0 1px var(--ink); font-size: max(9px, 0.9em) }
 .offered .outlook { background: var(--cloth); color: var(--cream) }
 
 kbd { position: absolute; top: 0.6em; right: 0.6em; background: #fff6; color: inherit; font-size: 0.7em }
@@ -99,8 +106,11 @@ kbd { position: absolute; top: 0.6em; right: 0.6em; background: #fff6; color: in
 
 :global(.panorama) .receipt strong { font-size: 1.5em }
 :global(.panorama) .receipt ul { width: 100% }
-:global(.panorama) .seat { font-size: calc(30 * var(--unit)) }
-:global(.panorama) .caption { inset: 56% auto auto 28% }
+:global(.panorama) .seat { font-size: calc(36 * var(--unit)) }
+:global(.panorama) .sum { font-size: 0.85em }
+:global(.panorama) .caption { inset: 0.3em 0.3em 0 6.2em; grid-template: 4.2em 1fr / 5.9em minmax(0, 1fr) }
+:global(.panorama) .favorite { align-self: end; font-size: 0.8em }
+:global(.panorama) .forecast { grid-column: span 2; flex-direction: row; gap: 0.3em }
 
 @media (orientation: portrait) {
   .receipt {
@@ -115,5 +125,16 @@ kbd { position: absolute; top: 0.6em; right: 0.6em; background: #fff6; color: in
   .receipt strong { font-size: 1.9em }
 
   .seat { font-size: calc(25 * var(--unit)) }
-  .caption { inset: 80.5% 0 auto }
+  .caption { inset: 9.1em 0.25em 0; grid-template-rows: 2.4em 3.45em 1fr }
+  .favorite { place-self: center end; font-size: 0.82em }
+  .outlook, .promise { font-size: max(11px, 0.82em); line-height: 1.15 }
+}
+
+/* A small placemat has room for only one legible line under the slip, so the other goes above it. */
+@container (width < 760px) or (height < 430px) {
+  :global(.landscape) .promise { position: absolute; top: -0.2em; right: 0 }
+}
+
+@container (width < 370px) or (height < 660px) {
+  :global(.portrait) .promise { position: absolute; top: 0.6em; right: 0 }
 }

@@ -1,10 +1,11 @@
 // A button lies over each guest's placemat, and holds the words that go with their bowl.
-import ./bowls { Guest }
+import ./bowls { Guest, Serving }
 import ./combinations
 import ./division { bowl_size }
 import ./effects { Feast }
 import ./game
 import ./hand
+import ./slip { Slip }
 import ./words
 
 // The meal changes in every frame, but these seldom do, so the bowls aren't scored over and over.
@@ -14,7 +15,9 @@ live on_offer = game.meal.on_offer()
 pub view Seat(guest: Guest) {
   live corner = game.layout.seat(guest)
   live is_offered = not game.meal.ladle.is_empty()
-  live outlook = describe_outlook(guest)
+  live servings = @all_bowls.servings_for(guest, @on_offer)
+  live outlook = describe_outlook(guest, @servings)
+  live orders_filled = @servings.count(serving => serving.has_filled_order())
   live contents = words.numbers(@all_bowls.of(guest))
   live total = combinations.total(@all_bowls.of(guest))
 
@@ -33,12 +36,20 @@ pub view Seat(guest: Guest) {
     on.pointerup={hand.lift_from_bowl(guest, event)}
     on.click={hand.tip(guest)}
   >
+    <span class="sr-only">
+      "{guest.label} has {if @contents.is_empty() { "nothing" } else { @contents }}."
+    </span>
     <span class="caption">
-      <span class="sr-only">
-        "{guest.label} has {if @contents.is_empty() { "nothing" } else { @contents }}."
+      <b class="favorite">"{words.family_name(guest.favorite)} ×2"</b>
+      <Slip guest={guest}/>
+      <span class="forecast">
+        <span class="outlook">{@outlook}</span>
+        if @orders_filled > 0 {
+          <b class="promise">
+            if @orders_filled == 1 { "Fills the order" } else { "Fills {@orders_filled} orders" }
+          </b>
+        }
       </span>
-      <b>"{words.family_name(guest.favorite)} ×2"</b>
-      <span class="outlook">{@outlook}</span>
     </span>
     if @total > 0 and not @is_eating { <span class="sum"><small>"total "</small>{@total}</span> }
     <kbd aria-hidden="true">{Int(guest) + 1}</kbd>
@@ -64,10 +75,9 @@ pub view Receipt(feast: Feast) {
 }
 
 // How full the bowl is, or what tipping the ladle into it would do.
-fn describe_outlook(guest: Guest) -> Text {
+fn describe_outlook(guest: Guest, servings: [Serving]) -> Text {
   count = @all_bowls.of(guest).size + @on_offer.size
   if @on_offer.is_empty() { return "{count} of {bowl_size}" }
-  servings = @all_bowls.servings_for(guest, @on_offer)
   if servings.is_empty() { return "Makes {count} of {bowl_size}" }
   "Scores {servings.sum(serving => serving.points())}"
 }

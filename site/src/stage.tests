@@ -187,7 +187,10 @@ test "a fast screen doesn't shorten the seam's warning" {
 // A guest's head sways, and nothing else passes behind its ears.
 fn foxs_ears(player: Player) -> List<TestColor> {
   head = player.layout.head(:fox) - player.layout.pot()
-  List.filled_by(40, i => player.color_at(head + xy(10.0 + F64(i), -44.0)))
+  List.filled_by(
+    40,
+    i => player.color_at(head + xy(10.0 + F64(i), -44.0) * player.layout.head_scale),
+  )
 }
 
 test "reduced motion stills the scenery" {

@@ -10,7 +10,7 @@ import ./brush { Pen, arc, disc, line, origin, oval, place, ring }
 const outline = "#7a4a22"
 const eye_color = "#35200f"
 
-table ink(face: Face) -> Str {
+pub table ink(face: Face) -> Literal {
   1 => "#2b2b33"
   2 => "#1663c7"
   3 => "#14803c"

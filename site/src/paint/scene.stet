@@ -107,7 +107,7 @@ fn Scene.paint_seat(self, pen: Pen, meal: Meal, guest: Guest) {
 
   head = @layout.head(guest)
   sway = 0.05 * (@time * 1.4 + 2.0 * F64(Int(guest))).sin()
-  place(pen, head, turn: sway, () => {
+  place(pen, head, scale: @layout.head_scale, turn: sway, () => {
     guests.paint_guest(pen, guest, @mood_of(guest, meal), @ladle_at - head, @time)
   })
 }
@@ -124,7 +124,7 @@ fn Scene.paint_effect(self, pen: Pen, effect: Effect) {
     :burst(at) => place(pen, @layout.pot() + at, () => flourishes.paint_burst(pen, progress))
     :feast(Feast { serving, .. }) => {
       bowl = @layout.bowl(serving.guest)
-      mouth = @layout.head(serving.guest) + guests.mouth(serving.guest)
+      mouth = @layout.head(serving.guest) + guests.mouth(serving.guest) * @layout.head_scale
       place(pen, bowl, () => flourishes.paint_feast(pen, serving, mouth - bowl, progress))
     }
     :pour(_) => {}  // The bowl swells, in paint_seat.
