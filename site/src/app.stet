@@ -26,6 +26,8 @@ with Speaker = WebAudio {}
 var is_help_open = false
 
 live points = game.meal.bowls.points()
+live bonus = game.meal.bowls.orders.bonus
+live bonus_change = latest_bonus_change()
 live left_to_cook = game.meal.left_to_cook()
 live burst_skins = game.meal.burst_skins
 live hint = describe_next_move()
@@ -76,9 +78,24 @@ view Tool(label: Str, children: view(), ...button) {
 view Scoreboard() {
   <dl class="scoreboard">
     <div class="points"><dt>"Points"</dt><dd>{@points.with_commas()}</dd></div>
+    <div class="bonus" class.risen={@bonus_change > 0} class.fallen={@bonus_change < 0}>
+      <dt>"Bonus"</dt>
+      <dd key={@bonus}>{@bonus}</dd>
+      if @bonus_change > 0 { <dd class="change">"▲ +{@bonus_change}"</dd> }
+      if @bonus_change < 0 { <dd class="change">"▼ −{-@bonus_change}"</dd> }
+    </div>
     <div><dt>"Left"</dt><dd>{@left_to_cook}</dd></div>
     <div><dt>"Burst"</dt><dd>{@burst_skins}</dd></div>
   </dl>
+}
+
+// This is 0 unless the bonus has only just changed.
+fn latest_bonus_change() -> Int {
+  for effect in reverse game.playing_out.showing {
+    if effect.happening is :bonus_change(change) { return change }
+  }
+
+  0
 }
 
 fn describe_next_move() -> Text {

@@ -1,5 +1,6 @@
 import test_tabs { css, open_tab, wait }
-import ./player { middle, sit_down }
+import ./player { Player, lower_left, middle, pot_with_six_first, sit_down }
+import ./vector { xy }
 
 with test_tabs
 
@@ -46,4 +47,48 @@ test "a number that's very long, or isn't whole, also gives the same dumplings e
 
   expect hints[0].starts_with("Press and let go to scoop")
   expect hints[1] == hints[0]
+}
+
+// Boils until the frame of the next burst, and returns whether the canvas marks a penalty there.
+fn shows_next_penalty(edit player: Player) -> Bool {
+  bursts = player.twin.burst_skins
+  player.boil(player.look_ahead(meal => meal.burst_skins > bursts).0 - 1)
+  before = player.twin.pot.floaters
+  player.boil(1)
+  burst = before.first_where(it => player.twin.pot.floaters.all(left => left.id != it.id))
+    else panic("one has just burst")
+  color = player.color_at(burst.position + xy(0.0, -31.0))
+  (color.r, color.g, color.b) == (0x8f, 0x0d, 0x18)
+}
+
+test "the bonus shows each rise and fall, and a burst that lowers it is marked where it burst" {
+  set_time_limit(5m)
+  var player = sit_down(layout: :portrait, seed: pot_with_six_first)
+  player.serve_five(:panda)
+  expect player.bonus() == "30"
+  player.scoop_at(lower_left)
+  player.tip(:panda)
+  expect player.bonus() == "60 ▲ +30"
+  player.boil(41)
+  expect player.bonus() == "60"
+  for bonus in [50, 40, 30] {
+    expect shows_next_penalty(edit player)
+    expect player.bonus() == "{bonus} ▼ −10"
+  }
+
+  player.boil(41)
+  expect not shows_next_penalty(edit player)
+  expect (player.bonus(), player.scoreboard()[0]) == ("30", "60")
+}
+
+test "the bonus is in sight in every shape of window, and clear of the buttons" {
+  set_time_limit(3m)
+  tab = sit_down().tab
+  for (width, height) in [(900, 600), (880, 600), (800, 360), (660, 375), (390, 800), (320, 480)] {
+    tab.resize(width, height)
+    (board, toolbar) = (tab.bounding_box(css(".scoreboard")), tab.bounding_box(css(".toolbar")))
+    expect tab.texts(css(".bonus")) == ["Bonus 30"]
+    expect board.x >= 0.0 and board.y >= 0.0 and board.x + board.width <= toolbar.x
+    expect not tab.overflows_horizontally(css("html"))
+  }
 }

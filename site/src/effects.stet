@@ -5,15 +5,24 @@ import ./vector { Vector }
 // A full bowl, and which it is of those that its ladleful filled, counting from 1.
 pub data Feast { serving: Serving, number: Int, out_of: Int }
 
-pub type Happening = splash(Vector) | burst(Vector) | pour(Guest) | feast(Feast)
+// A penalty marks the place of a burst that lowered the bonus.
+pub type Happening =
+  | splash(Vector)
+  | burst(Vector)
+  | pour(Guest)
+  | feast(Feast)
+  | penalty(Vector)
+  | bonus_change(Int)
 
 pub data Effect { happening: Happening, seconds: F64 = 0.0 }
 
 table duration(happening: Happening) -> F64 {
-  :splash(_) => 0.6
-  :burst(_)  => 3.0
-  :pour(_)   => 0.4
-  :feast(_)  => 2.4
+  :splash(_)       => 0.6
+  :burst(_)        => 3.0
+  :pour(_)         => 0.4
+  :feast(_)        => 2.4
+  :penalty(_)      => 2.0
+  :bonus_change(_) => 2.0
 }
 
 // This goes from 0 to 1.

@@ -6,6 +6,7 @@ import ./dumpling { Heat, Step }
 import ./effects { Effects, Feast, Happening }
 import ./layout { Layout }
 import ./meal { Meal }
+import ./orders { burst_cost }
 import ./records
 import ./sound
 import ./speaker
@@ -82,6 +83,11 @@ fn animate(take happening: Happening) {
   begin_effects()
 }
 
+fn animate_bonus(before: Int) {
+  change = @meal.bowls.orders.bonus - before
+  if change != 0 { animate(:bonus_change(change)) }
+}
+
 // A bowl's fanfare and its receipt come when its turn does.
 fn begin_effects() {
   while @playing_out.begin_next() is some(happening) {
@@ -99,7 +105,14 @@ pub fn advance(step: Step, aim: Vector?) {
   @time += seconds
   @playing_out.age(seconds)
   begin_effects()
-  for burst in @meal.advance(step, aim) { animate(:burst(burst.position)) }
+  bonus_before = @meal.bowls.orders.bonus
+  bursts = @meal.advance(step, aim)
+  for burst in bursts { animate(:burst(burst.position)) }
+
+  // A burst costs nothing if an earlier one in the frame took the bonus to its lowest.
+  costly = (bonus_before - @meal.bowls.orders.bonus) / burst_cost
+  for burst in bursts[..costly] { animate(:penalty(burst.position)) }
+  animate_bonus(bonus_before)
   if @phase == :playing and step > 0 { announce_changes() }
   keep_record()
   if @meal.is_over() and @playing_out.is_empty() { finish() }
@@ -133,8 +146,10 @@ pub fn scoop() {
 pub fn tip(guest: Guest) {
   if @phase != :playing or @meal.ladle.is_empty() { return }
   served_before = @meal.bowls.served.size
+  bonus_before = @meal.bowls.orders.bonus
   @meal.tip(guest)
   keep_record()
+  animate_bonus(bonus_before)
   filled = @meal.bowls.served[served_before..]
   if filled.is_empty() { animate(:pour(guest)) }
   for i, serving in filled {

@@ -139,7 +139,10 @@ pub fn Player.tip(edit self, guest: Guest) {
 }
 
 // The points, the dumplings left and the burst skins.
-pub fn Player.scoreboard(self) -> List<Text> { @tab.texts(css(".scoreboard dd")) }
+pub fn Player.scoreboard(self) -> List<Text> { @tab.texts(css(".scoreboard > :not(.bonus) dd")) }
+
+// The bonus, and how it has just changed, if it has.
+pub fn Player.bonus(self) -> Text { @tab.texts(css(".bonus dd")).join(" ") }
 
 // Scoops the oldest dumpling that's up, with its neighbors. Returns false if none is up.
 pub fn Player.serve_oldest(edit self, guest: Guest) -> Bool {

@@ -87,7 +87,7 @@ test "a number that starts the next bowl leaves the order open, and counts towar
   expect forecast(player, :panda) == "Scores 20"
   player.tip(:panda)
   expect receipt(player) == ["+20", "Total of 21 20"]
-  expect slip(player, :panda) == "6✓ 6 6 26s"
+  expect (slip(player, :panda), player.bonus()) == ("6✓ 6 6 26s", "30")
 }
 
 test "a pause stops an order's clock, which warns for five seconds and then runs out" {
@@ -130,10 +130,15 @@ test "a ladleful fills two orders, and a later burst doesn't change what the sec
   expect forecast(player, :panda) == "Scores 219 Fills 2 orders"
   expect_legible(player, :panda)
   player.tip(:panda)
-  (points, bursts) = (player.scoreboard()[0], player.scoreboard()[2])
-  expect points == "219"
+  expect (player.scoreboard(), player.bonus()) == (["219", "74", "10"], "90 ▲ +60")
   expect receipt(player) == ["+75", "Run of three 21", "Three alike 24", "Order 30"]
-  player.boil(49)
-  expect player.scoreboard()[0] == points and player.scoreboard()[2] != bursts
+
+  // By now two dumplings have come up on one of the three penalties, which doesn't hide them.
+  player.boil(44)
+  expect (player.scoreboard(), player.bonus()) == (["219", "71", "13"], "60 ▼ −10")
+  player.tab.resize(800, 360, pixel_ratio: 2.0)
+  on_penalty = [xy(-150.0, -92.0), xy(-82.0, -129.0)]
+  expect on_penalty.map(at => player.drawn_face(at)) == [some(1), some(3)]
+  player.boil(5)
   expect receipt(player) == ["+144", "Three alike 48", "Pair 36", "Order 60"]
 }

@@ -22,6 +22,7 @@ pub fn play(happening: Happening) {
       tone_after(40ms, :sine, 1760.0, 1740.0, 0.25, 0.03)
     }
     :feast(feast) => fanfare(feast.serving.points())
+    :penalty(_) | :bonus_change(_) => {}  // These come with a burst or a feast, which is heard.
   }
 }
 

@@ -3,6 +3,7 @@ import browser
 import math { tau }
 import ../bowls { Serving }
 import ../division { Places, bowl_size }
+import ../orders { burst_cost }
 import ../vector { Vector, polar, xy }
 import ./brush { Pen, disc, origin, oval, place, ring, scatter }
 import ./dumplings
@@ -39,6 +40,17 @@ pub fn paint_burst(pen: Pen, progress: F64) {
       angle = F64(i) * tau / 4.0 + 0.5
       place(pen, polar(12.0 + 22.0 * blast, angle), turn: angle + progress, () => paint_scrap(pen))
     }
+  })
+}
+
+// This fits in the gap that the dumpling has left, since those that are up are painted over it.
+pub fn paint_penalty(pen: Pen, progress: F64) {
+  place(pen, origin, opacity: 4.0 * (1.0 - progress), () => {
+    disc(pen, origin, 44.0, "#8f0d18")
+    brush.stroke(pen, "#fff3dc", 3.0)
+    pen.fill_style = "#fff"
+    pen.fill_text("−{burst_cost}", 0, 6, 70)
+    place(pen, xy(0.0, 26.0), scale: 0.55, () => pen.fill_text("bonus", 0, 0, 110))
   })
 }
 

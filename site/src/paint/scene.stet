@@ -122,11 +122,13 @@ fn Scene.paint_effect(self, pen: Pen, effect: Effect) {
   match effect.happening {
     :splash(at) => place(pen, @layout.pot() + at, () => flourishes.paint_splash(pen, progress))
     :burst(at) => place(pen, @layout.pot() + at, () => flourishes.paint_burst(pen, progress))
+    :penalty(at) => place(pen, @layout.pot() + at, () => flourishes.paint_penalty(pen, progress))
     :feast(Feast { serving, .. }) => {
       bowl = @layout.bowl(serving.guest)
       mouth = @layout.head(serving.guest) + guests.mouth(serving.guest) * @layout.head_scale
       place(pen, bowl, () => flourishes.paint_feast(pen, serving, mouth - bowl, progress))
     }
-    :pour(_) => {}  // The bowl swells, in paint_seat.
+    :pour(_) => {}          // The bowl swells, in paint_seat.
+    :bonus_change(_) => {}  // The scoreboard shows this.
   }
 }
