@@ -32,6 +32,14 @@ pub fn morsels_at(bowl: [Morsel], places: Places) -> List<Morsel> {
   found
 }
 
+// The dumplings that are in none of the combinations.
+pub fn left_out(bowl: [Morsel], division: [Combination]) -> List<Morsel> {
+  List
+    .filled_by(bowl.size, place => place)
+    .filter(place => not division.any(combination => includes(combination.places, place)))
+    .map(place => bowl[place])
+}
+
 pub fn score(division: [Combination]) -> Int {
   claim result == worth(division)
 

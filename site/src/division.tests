@@ -79,3 +79,12 @@ test "the score is the best of every partition" (bowl: [Morsel; 6], favorite: Fa
   var groups = List<List<Morsel>>()
   expect score(best_division(bowl, favorite)) == model_best(bowl, edit groups, favorite)
 }
+
+test "each of the six is either in a combination or left out" (
+  bowl: [Morsel; 6],
+  favorite: Family,
+) {
+  best = best_division(bowl, favorite)
+  shown = best.flat_map(it => morsels_at(bowl, it.places)) + left_out(bowl, best)
+  expect shown.sorted_by(it => (it.face, it.stars)) == bowl.sorted_by(it => (it.face, it.stars))
+}

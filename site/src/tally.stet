@@ -12,10 +12,10 @@ import ./records
 
 table verdict(points: Int) -> Str {
   0           => "Well, it's soup now"
-  1..=599     => "Kitchen helper"
-  600..=1099  => "Home cook"
-  1100..=1499 => "Night market favorite"
-  1500..=1999 => "Head chef"
+  1..=799     => "Kitchen helper"
+  800..=1499  => "Home cook"
+  1500..=2199 => "Night market favorite"
+  2200..=2999 => "Head chef"
   else        => "Dumpling legend"
 }
 
@@ -46,6 +46,8 @@ pub view Tally(finished: Meal) {
       <div class="major"><dt>"Burst skins"</dt><dd>{finished.burst_skins}</dd></div>
       <div><dt>"Bowls served"</dt><dd>{finished.bowls.served.size}</dd></div>
       <div><dt>"Left unserved"</dt><dd>{finished.bowls.unserved_count()}</dd></div>
+      <div><dt>"Orders filled"</dt><dd>{finished.bowls.orders_filled()}</dd></div>
+      <div><dt>"Orders missed"</dt><dd>{finished.bowls.orders.missed}</dd></div>
     </dl>
     <div class="row">
       <button class="primary" autofocus on.click={game.start(finished.heat)}>"Cook another"</button>
@@ -82,6 +84,8 @@ view Bill(servings: List<Serving>) {
 }
 
 view Division(serving: Serving) {
+  unscored = division.left_out(serving.morsels, serving.combinations)
+
   <ul>
     for combination in serving.combinations key combination.places {
       <li>
@@ -89,8 +93,11 @@ view Division(serving: Serving) {
         <span>"{combination.kind.label} " <small>"+{combination.points}"</small></span>
       </li>
     }
+    if not unscored.is_empty() {
+      <li class="unscored"><Chips morsels={unscored}/><span>"No points"</span></li>
+    }
     if serving.has_filled_order() {
-      <li><span>"Order " <small>"+{serving.bonus}"</small></span></li>
+      <li class="earned"><span>"Order " <small>"+{serving.bonus}"</small></span></li>
     }
   </ul>
 }

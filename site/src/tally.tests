@@ -1,5 +1,9 @@
 import test_tabs { css }
-import ./player { lower_left, lower_right, middle, sit_down }
+import ./bowls { Bowls }
+import ./combinations { Morsel }
+import ./dumpling { Heat }
+import ./orders { plain, pot_with }
+import ./player { lower_left, lower_right, middle, pot_with_six_last, sit_down }
 
 with test_tabs
 
@@ -9,20 +13,25 @@ test "a meal ends with its tally, and a better score replaces the record for its
   var player = sit_down(layout: :portrait, heat: :furious)
   tab = player.tab
   old_best = each(386, 388)
-  tab.store(:local, "records", `{"best_by_heat":{"simmer":1200,"furious":` + "{old_best}" + `}}`)
+  tab.store(:local, "records", `{"best_by_heat":{"simmer":2312,"furious":` + "{old_best}" + `}}`)
   player.play_until_left(6)
   player.let_the_rest_burst()
 
-  // 6 burst, 13 bowls of six and 12 unserved make 96.
-  expect tab.texts(css("dialog dl div"))
-    == ["Points 387", "Burst skins 6", "Bowls served 13", "Left unserved 12"]
+  // 6 burst, 13 bowls of six and 12 unserved make 96. Frog's first order is filled after 10 of
+  // the meal's 37 seconds, which leaves time for each guest to miss one.
+  expect tab.texts(css("dialog dl div")) == [
+    "Points 387", "Burst skins 6", "Bowls served 13", "Left unserved 12", "Orders filled 1",
+    "Orders missed 3",
+  ]
   expect tab.texts(css("dialog h2")) == ["Kitchen helper"]
   expect tab.texts(css("tbody tr"))[..3] == [
-    "Panda 6 ★ 6 ★ 6 ★ 6 ★ Four alike +48 48",
-    "Fox 4 ★ 5 ★ 6 ★ Run of three +18 2 ★ 2 ★ Pair +4 22",
+    "Panda 6 ★ 6 ★ 6 ★ 6 ★ Four alike +48 1 ★ 3 ★ No points 48",
+    "Fox 4 ★ 5 ★ 6 ★ Run of three +18 2 ★ 2 ★ Pair +4 5 ★ No points 22",
     "Frog 1 ★ 4 ★ 5 ★ Total of 10 +12 1 ★ 4 ★ 5 ★ Total of 10 +12 24",
   ]
-  expect tab.texts(css("tbody tr"))[5] == "Frog 3 ★ 4 ★ 4 ★ 5 ★ 5 ★ Total of 21 +40 Order +30 70"
+  expect tab.texts(css("tbody tr"))[5]
+    == "Frog 3 ★ 4 ★ 4 ★ 5 ★ 5 ★ Total of 21 +40 3 ★ No points Order +30 70"
+  expect tab.count(css("tbody .dumpling")) == 13 * 6
   expect tab.texts(css("tbody td:last-child")).sum(cell => cell.to_int() else panic("{cell}"))
     == 387
   expect tab.bounding_box(css("table")).width < tab.bounding_box(css("dialog")).width - 24.0
@@ -41,7 +50,7 @@ test "a meal ends with its tally, and a better score replaces the record for its
   tab.click("Cook another")
   expect player.scoreboard() == ["0", "96", "0"]
   tab.reload()
-  expect tab.texts(css("#simmer .best")) == ["Best 1,200"]
+  expect tab.texts(css("#simmer .best")) == ["Best 2,312"]
   expect tab.texts(css("#boil .best")) == []
   expect tab.texts(css("#furious .best")) == ["Best {max(old_best, 387)}"]
 }
@@ -110,7 +119,9 @@ test "a second meal that only ties the record isn't called the best yet" {
     player.play_until_left(0)
     player.let_the_rest_burst()
     expect player.tab.texts(css("hgroup p")) == [remark]
+    expect player.bonus() == "60"
     player.tab.click("Cook another")
+    expect player.bonus() == "30"
   }
 }
 
@@ -137,7 +148,7 @@ test "each rank begins at its own score" {
     "Head chef",
     "Dumpling legend",
   ]
-  for i, points in [1, 600, 1100, 1500, 2000] {
+  for i, points in [1, 800, 1500, 2200, 3000] {
     expect verdict(points - 1) == ranks[i]
     expect verdict(points) == ranks[i + 1]
   }
@@ -145,10 +156,12 @@ test "each rank begins at its own score" {
 
 test "a meal that's left alone ends with a tally of burst skins, and sets no record" {
   set_time_limit(10m)
-  var player = sit_down(layout: :portrait, heat: :furious)
+  var player = sit_down(layout: :portrait, heat: each(Heat.boil, Heat.furious))
   player.let_the_rest_burst()
-  expect player.tab.texts(css("dialog dl div"))
-    == ["Points 0", "Burst skins 96", "Bowls served 0", "Left unserved 0"]
+  expect player.tab.texts(css("dialog dl div")) == [
+    "Points 0", "Burst skins 96", "Bowls served 0", "Left unserved 0", "Orders filled 0",
+    "Orders missed 12",
+  ]
   expect player.tab.texts(css("hgroup"))
     == ["Well, it's soup now A bowl needs six dumplings before it can score."]
   expect player.tab.stored(:local, "records") is none
@@ -167,4 +180,27 @@ test "if a record can't be saved, the tally still comes and the page says so jus
   player.boil(10)
   expect not tab.has_text(css("body"), notice)
   expect tab.texts(css("dialog .major")) == ["Points 428", "Burst skins 0"]
+}
+
+test "the tally sets apart a dumpling that scored nothing, though one like it scored" {
+  set_time_limit(10m)
+  var player = sit_down(layout: :panorama, seed: pot_with_six_last)
+  player.serve_five(:panda)
+  player.scoop_at(lower_left)
+  player.tip(:panda)
+  player.let_the_rest_burst()
+  expect player.tab.texts(css("tbody li"))
+    == ["2 ★ 3 ★ 5 ★ 5 ★ 6 ★ Total of 21 +20", "6 ★ No points"]
+  expect player.tab.texts(css(".unscored .dumpling")) == ["6 ★"]
+}
+
+// The divisions pay 8 × 96 + 2 × 600 + 120 + 12, which is 2,100.
+test "bonuses count toward a rank" {
+  var bowls = Bowls(pot_with(:panda, [[1, 1, 1]]))
+  for _ in 0..8 { bowls.pour(:fox, plain([1, 2, 3, 4, 5, 6])) }
+  for _ in 0..2 { bowls.pour(:panda, [Morsel { face: 6, stars: 5 }; 6]) }
+  bowls.pour(:panda, plain([2, 2, 2, 2, 2, 2]))
+  bowls.pour(:fox, plain([1, 1, 2, 2, 5, 5]))
+  expect bowls.served.sum(serving => serving.bonus) == 900
+  expect (bowls.points(), verdict(bowls.points())) == (3000, "Dumpling legend")
 }
