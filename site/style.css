@@ -14,8 +14,9 @@
 }
 
 main {
+  --hint-height: 44px;
   display: grid;
-  grid-template: 56px minmax(0, 1fr) 44px / minmax(0, 1fr);
+  grid-template: 56px minmax(0, 1fr) var(--hint-height) / minmax(0, 1fr);
   height: 100dvh;
   color: var(--cream);
   background:
@@ -26,7 +27,7 @@ main {
 }
 
 @media (height < 520px) {
-  main { grid-template-rows: 44px minmax(0, 1fr) 28px }
+  main { --hint-height: 28px; grid-template-rows: 44px minmax(0, 1fr) var(--hint-height) }
 }
 
 h2 { font-family: var(--font-heading) }

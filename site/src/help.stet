@@ -5,7 +5,9 @@ import widgets/dialog
 import widgets/shortcuts
 import ./chips { Chips }
 import ./combinations { Kind, Morsel }
+import ./dumpling { Heat }
 import ./keyboard
+import ./orders { bonus_rise, burst_cost, highest_bonus, lowest_bonus }
 
 table example(kind: Kind) -> Str {
   :pair         => "4 4"
@@ -33,8 +35,8 @@ pub view Help(on.close) {
       <button class="primary end" on.click={on.close()}>"Got it"</button>
     </div>
     <div class="columns">
-      <div><Rules/><Keys/></div>
-      <div><Prices/></div>
+      <div><Rules/><Orders/></div>
+      <div><Prices/><Keys/></div>
     </div>
   </dialog.Dialog>
 }
@@ -64,8 +66,27 @@ view Rules() {
   </p>
 }
 
+view Orders() {
+  <p>
+    <b>"The orders."</b>
+    " Panda orders three alike, Fox a run of three, and Frog three that total 10. A bowl fills its"
+    " guest's order if it has a dumpling for each number when it's served, however it's divided."
+    " The placemat ticks those that are there, and shows the time left. An order lasts"
+    " {Heat.simmer.time_open / 1000} seconds on Simmer, {Heat.boil.time_open / 1000} on Boil and"
+    " {Heat.furious.time_open / 1000} on Furious. Missing one costs nothing, and the next begins at once."
+  </p>
+  <p>
+    <b>"The bonus."</b>
+    " Filling an order earns the bonus on top of the bowl's points, never doubled. It starts at"
+    " {lowest_bonus}, and each order that's filled raises it by {bonus_rise}, up to {highest_bonus}."
+    " Each burst lowers it by {burst_cost}, down to {lowest_bonus}, but takes no points that you've earned."
+  </p>
+}
+
 view Keys() {
-  <p><b>"The keys."</b> " The arrows move the ladle, and it scoops when you let go of Space."</p>
+  <p class="keys">
+    <b>"The keys."</b> " The arrows move the ladle, and it scoops when you let go of Space."
+  </p>
   <shortcuts.Sheet commands={keyboard.commands}/>
 }
 

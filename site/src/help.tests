@@ -19,6 +19,14 @@ test "the help lists the prices, and holds the meal while it's open" with test_t
   expect tab.texts(css("tbody tr"))[6] == "Run of four 2 3 4 5 4"
   expect tab.texts(css(".example .chips")) == ["4 ★★ 4 ★★★"]
   expect tab.has_text(css(".example"), "it pays 10, or 20 from Panda.")
+  expect tab.has_text(
+    css(".help"),
+    "An order lasts 45 seconds on Simmer, 30 on Boil and 20 on Furious.",
+  )
+  expect tab.has_text(
+    css(".help"),
+    "It starts at 30, and each order that's filled raises it by 30, up to 150. Each burst lowers it by 10, down to 30,",
+  )
   expect tab.bounding_box(css("table")).width < tab.bounding_box(css("dialog")).width - 24.0
   test_tabs.wait(4s)
   tab.click("Got it")

@@ -30,8 +30,10 @@ button { height: auto; min-height: 0; padding: 0.6em 0.2em; font-size: inherit }
 .primary { font-size: 1.2em; font-weight: 700 }
 
 @media (orientation: portrait) {
-  .welcome { inset: auto 1% 0; translate: none; gap: 0.7em; padding: 1.1em; font-size: max(12px, 25 * var(--unit)) }
+  /* There's no hint yet, so the card can use its row, and stay off the pot. */
+  .welcome { inset: auto 1% calc(6px - var(--hint-height)); translate: none; gap: 0.6em; padding: 1em 1.1em; font-size: max(12px, 25 * var(--unit)) }
   h2 { font-size: 1.7em }
+  ol { gap: 0.45em }
 }
 
 /* A small stage has no room beside the pot, so the card uses the margin, and then covers the pot. */
@@ -46,6 +48,11 @@ button { height: auto; min-height: 0; padding: 0.6em 0.2em; font-size: inherit }
   }
 
   h2 { font-size: 1.5em }
+  ol { gap: 0.3em }
+}
+
+@media (height < 360px) {
+  h2 { display: none }
 }
 
 /* A panorama has that room after all. */

@@ -23,6 +23,10 @@ pub view Welcome() {
       <li>
         <b>"Dare."</b> " Each dive earns a new number and a star. A split seam is about to burst!"
       </li>
+      <li>
+        <b>"Hurry."</b>
+        " Serve a guest's order in time to earn the bonus and raise it. Each burst lowers it."
+      </li>
     </ol>
     <div class="heats" role="group" aria-label="Heat">
       for choice in Heat.all {

@@ -43,3 +43,17 @@ test "on a wide phone, the welcome card is clear of the pot" {
   stage = tab.bounding_box(css("#play"))
   expect tab.bounding_box(css(".welcome")).x >= stage.x + stage.height
 }
+
+test "the welcome card tells of orders and bursts, and stays off the pot on an upright phone" {
+  set_time_limit(3m)
+  tab = open_tab("/")
+  tab.store(:local, "records", `{"best_by_heat":{"boil":2312}}`)
+  tab.resize(390, 800)
+  expect tab.texts(css(".welcome li"))[3]
+    == "Hurry. Serve a guest's order in time to earn the bonus and raise it. Each burst lowers it."
+  expect tab.texts(css("#boil .best")) == ["Best 2,312"]
+
+  // The pot's rim ends 669 units down a stage that's 720 wide.
+  stage = tab.bounding_box(css("#play"))
+  expect tab.bounding_box(css(".welcome")).y >= stage.y + stage.width * 669.0 / 720.0
+}
