@@ -23,6 +23,7 @@ test "a meal ends with its tally, and a better score replaces the record for its
     "Points 387", "Burst skins 6", "Bowls served 13", "Left unserved 12", "Orders filled 1",
     "Orders missed 3",
   ]
+  expect tab.texts(css(".clock")) == ["4s", "4s", "14s"]
   expect tab.texts(css("dialog h2")) == ["Kitchen helper"]
   expect tab.texts(css("tbody tr"))[..3] == [
     "Panda 6 ★ 6 ★ 6 ★ 6 ★ Four alike +48 1 ★ 3 ★ No points 48",
