@@ -1,4 +1,5 @@
 import test_tabs { css, wait }
+import ./currents { pot_radius }
 import ./layout { Layout }
 import ./paint/tableware
 import ./player { Player, lower_left, lower_right, middle, sit_down, window_size }
@@ -158,9 +159,22 @@ fn expect_second_bowl(player: Player) {
   expect player.scoreboard()[0] == "167"
 }
 
+// This receipt is one line short of the longest, which has three combinations and an order.
+fn expect_room_for_longest_receipt(player: Player) {
+  (stage, receipt) =
+    (player.tab.bounding_box(css("#play")), player.tab.bounding_box(css(".receipt")))
+  longest = receipt.height + player.tab.bounding_box(css(".receipt .earned")).height
+  broth_end = xy(stage.x, stage.y) + player.pixel(xy(pot_radius, pot_radius))
+  if player.layout == :portrait {
+    expect receipt.y + receipt.height - longest >= broth_end.y
+  } else {
+    expect receipt.x >= broth_end.x and longest <= player.layout.seat_height * player.scale
+  }
+}
+
 test "a ladleful of seven fills two bowls, and each is scored and eaten by itself" {
   set_time_limit(5m)
-  var player = scoop_seven(each(Layout.landscape, Layout.portrait))
+  var player = scoop_seven(each(Layout.landscape, Layout.panorama, Layout.portrait))
   expect player.tab.has_text(css("#panda"), "Panda has 2, 3, 3, 5, 6.")
   expect player.hint() == "Choose a bowl for 2, 2, 2, 3, 4, 6, 6"
 
@@ -183,6 +197,7 @@ test "a ladleful of seven fills two bowls, and each is scored and eaten by itsel
     expect_second_bowl(player)
   }
 
+  expect_room_for_longest_receipt(player)
   player.boil(28)
   expect ribbons(player, :panda) == "------"
   expect drawn_counts(player) == [0, 0, 0]

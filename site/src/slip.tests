@@ -142,3 +142,20 @@ test "a ladleful fills two orders, and a later burst doesn't change what the sec
   player.boil(5)
   expect receipt(player) == ["+144", "Three alike 48", "Pair 36", "Order 60"]
 }
+
+test "a placemat's offer falls with the bonus while the ladle is held, and is what's paid" {
+  set_time_limit(5m)
+  var player = sit_down(layout: :portrait, seed: 44)
+  player.boil(80)
+  for _ in 0..4 { expect player.serve_oldest(:fox) }
+  oldest = player.twin.pot.floaters.first_where(it => it.dumpling.is_up()) else panic("one is up")
+  player.scoop_at(oldest.position)
+  player.boil(player.look_ahead(meal => meal.burst_skins > 0).0 - 1)
+
+  // Fox has had a run of five and a bonus of 30. The next bowl, 3, 3, 2, 4, 1, 3, pays 36.
+  expect (player.scoreboard()[0], forecast(player, :fox)) == ("80", "Scores 96 Fills the order")
+  player.boil(1)
+  expect (player.scoreboard()[0], forecast(player, :fox)) == ("80", "Scores 86 Fills the order")
+  player.tip(:fox)
+  expect (player.scoreboard()[0], player.bonus()) == ("166", "80 ▲ +30")
+}
