@@ -10,7 +10,7 @@ been tried only in Chromium.
 
     stet run --watch                  # serves it at http://127.0.0.1:8080 (Node 22.15 or later)
     stet prove --thorough
-    stet test --thorough --scripts    # needs Chromium and Python, and takes about ten minutes
+    stet test --thorough --scripts    # needs Chromium and Python, and takes about fifteen minutes
 
 ## How to play
 
@@ -61,6 +61,15 @@ been tried only in Chromium.
 - The table has one bonus, which starts each meal at 30. A bowl that fills an order earns it on top of
   its best division, and never doubled. The bonus then rises by 30, to 150 at most.
 - Each burst lowers the bonus by 10, to 30 at least. Points that have been earned are never lost.
+- A placemat shows its order as three dumplings, with a tick on each that the bowl already has, and
+  the seconds left. For the last five it turns red and says "Hurry!". A screen reader gets all of that
+  in the placemat's name.
+- Before you tip, a placemat says "Fills the order" if it would, and its "Scores" includes the bonus.
+  A bowl's receipt and its row in the tally have a line, "Order", with what it earned when it was
+  served. The tally shows all six dumplings, and sets apart those that scored nothing.
+- The bonus is on the scoreboard, which shows each rise or fall for two seconds. A burst that lowers
+  it leaves "−10 bonus" where it burst, beneath any dumpling that drifts there.
+- An order that runs out in the very frame in which the last dumpling bursts counts as missed.
 
 ## The rules that it keeps
 
@@ -84,9 +93,28 @@ No proof says what the canvas shows. The tests read that back from its pixels, i
   neither the other guests' bowls nor any that has been served. No full bowl is left unserved.
 - Proved: a served bowl's combinations are real matches, runs or totals, and share no dumpling. Each
   pays its price for every star, or double for the guest's favorite, and no other division is worth
-  more. The meal's points are the sum of its served bowls'.
+  more. The meal's points are exactly its served bowls' best divisions plus their bonuses.
 - Only tested: the prices themselves, which guest favors what, and that a press or a key chooses the
   right guest. The scores are also compared with a separate model that tries every partition.
+
+**A bonus is paid just when a served bowl holds its guest's open order, and no order pays twice.**
+- Proved: each bowl is judged in turn against the order that's open by then. If it has a separate
+  dumpling for each number, it earns the bonus as it then stands, and otherwise it earns none. Filling
+  an order closes it for good, and raises the bonus by 30, to 150 at most.
+- Proved: the bonus starts at 30. A frame lowers it by 10 for each burst, to 30 at least, and changes
+  no bowl that's been served.
+- Proved: an order is of its guest's kind, differs from the one before, and depends only on the pot
+  and on how many that guest has placed. Each begins with the heat's full time, which runs down by just
+  the game's steps until the meal is over. It's missed just when that time is up.
+- Only tested: the three times themselves, that a pause stops the clocks, that orders vary, the count
+  of filled orders, and all that the page shows of orders and the bonus. Generated meals are also
+  compared with a separate model of these rules.
+
+**What a placemat says that tipping scores is what you get by tipping then.**
+- Proved: tipping serves exactly the bowls that the rules offered for that ladle and guest, with the
+  same divisions and bonuses.
+- Only tested: that the placemat adds those up and shows them, and keeps up when an order runs out or a
+  burst lowers the bonus.
 
 **Every full bowl is shown with the division that it was paid for, and is paid once.**
 - Proved: a guest is never eating two bowls at once. A bowl that joins a guest's line keeps its
@@ -125,10 +153,13 @@ It's all in site/src.
 
 | Part | Files |
 |-|-|
-| The rules, with no vars or views | combinations, division, dumpling, currents, pot, bowls, meal |
+| The rules, with no vars or views | combinations, division, dumpling, currents, pot, orders, bowls, meal |
 | State and input | game, hand, keyboard, records, sound, speaker |
 | The picture | layout, effects, paint/ |
-| Views | app, stage, seats, welcome, pause, help, tally, chips |
+| Views | app, stage, seats, slip, welcome, pause, help, tally, chips |
+
+The stage has three layouts: upright, landscape, and a panorama for a window that's under 520 pixels
+high and at least twice as wide.
 
 The page tests play through player.tests, which runs a twin of the page's meal to know where to aim.
 In a crowded pot, the twin drifts a few pixels from the page within a minute.
