@@ -19,6 +19,7 @@ been tried only in Chromium.
 | Aim | Move or drag over the pot | The arrows |
 | Scoop all that glows | Press, and let go | Let go of Space |
 | Tip the ladle | Press a bowl, or drag to it | 1, 2 or 3 |
+| Stir the pot | Press Stir | S |
 | Pause | The pause button, or leave the window | Escape |
 
 - A tap that's over before anything has glowed takes nothing, and nor does a touch that the browser
@@ -45,6 +46,22 @@ been tried only in Chromium.
 - An address that ends in `?pot=42`, or any other number or word, always gives the same dumplings,
   and each guest the same series of orders, so a friend can try your pot. Where the dumplings drift
   depends on the screen's frame rate too.
+
+### Stirring
+
+- A stir sends the dumplings that are up under the broth. It's an ordinary dive, only early: each
+  gains a star, and comes back after the usual time, with the number that it would have shown next,
+  for its usual time at the surface. Those that are already under are left alone.
+- A stir gives no dumpling an extra dive. One that has had its last is overcooked: it stays up, its
+  seam splits if it hasn't yet, and you can still scoop it. Otherwise it bursts within two and a half
+  seconds, and never later than it would have. That's a burst like any other, so the seam shows for
+  two seconds first, and the red ring shows the time that's really left.
+- You can stir as often as you like, whatever the ladle is doing. Holding the key or the button stirs
+  once, as it goes down. Nothing stirs during a pause, on the welcome card, or once the meal is over.
+- A stir itself changes nothing in the ladle or the bowls, and no points, order or order's clock.
+  However you stir, each dumpling of a named pot shows the same number for the same stars.
+- A stir takes effect in the next frame that's played. So if you let go of the ladle before that
+  frame, it takes the dumplings that you still see glowing.
 
 ### Orders and the bonus
 
