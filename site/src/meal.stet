@@ -118,7 +118,7 @@ pub fn Meal.advance(edit self, step: Step, aim: Vector?) -> List<Floater> {
   @burst_skins += burst.size
   @bowls.lower_bonus(burst.size)
   @top_up(step)
-  @pot.stir(step)
+  @pot.drift(step)
   @pot.highlight(if @ladle.is_empty() { aim } else { none })
   burst
 }

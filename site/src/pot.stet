@@ -63,7 +63,7 @@ fn Floater.cooked(take self, step: Step, heat: Heat) -> Floater {
   self
 }
 
-pub fn Pot.stir(edit self, step: Step) {
+pub fn Pot.drift(edit self, step: Step) {
   claim @floaters.size == old @floaters.size
   claim every i, before in old @floaters {
     identical(@floaters[i], Floater { ..before, position: @floaters[i].position })

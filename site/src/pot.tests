@@ -65,7 +65,7 @@ test "dumplings stay in a crowded pot, and a split one is never covered by anoth
   for _ in 0..22 { pot.add(Dumpling.rolled(edit rng)) }
   while not pot.floaters.is_empty() {
     burst += pot.cook(50, heat).size
-    pot.stir(50)
+    pot.drift(50)
     for floater in pot.floaters {
       expect floater.position.length() + currents.dumpling_radius <= currents.pot_radius
       if floater.dumpling.stage != :split { continue }
