@@ -15,6 +15,10 @@ pub table Heat | label: Str | time_under: Int | time_afloat: Int | time_split: I
   furious | "Furious" | 1000 | 2700 | 2000 | 20_000
 }
 
+// A stir leaves an overcooked dumpling 2.5 seconds at most. That includes the step in which its
+// seam splits, and the one in which it bursts.
+const overcooked_time = 2500 - 2 * longest_step
+
 pub type Stage = under | afloat | split | burst
 
 // The number that a dumpling will show each time that it surfaces. Its skin gives way on the last.
@@ -25,6 +29,8 @@ pub type Dumpling {
   pub readonly stars: Stars = 1,
   pub readonly stage: Stage = :under,
   pub readonly time_in_stage: Int = 0,
+  // Once a stir has overcooked it, its seam holds for no longer than this.
+  short_fuse: Int? = none,
 }
   claim @stars <= @rolls.size
   // The help promises that one with fewer than three stars is safe to leave.
@@ -44,6 +50,11 @@ pub fn Dumpling.morsel(self) -> Morsel {
 }
 
 pub fn Dumpling.is_up(self) -> Bool { @stage is :afloat | :split }
+
+// The time from its split to its burst.
+pub fn Dumpling.fuse(self, heat: Heat) -> Int {
+  if @short_fuse is some(short) { min(short, heat.time_split) } else { heat.time_split }
+}
 
 // It has been at the surface with a split seam for two seconds, or will have after this step.
 pub spec fn Dumpling.has_warned(self, step: Step) -> Bool {
@@ -69,16 +80,33 @@ pub fn Dumpling.cook(edit self, step: Step, heat: Heat) {
 
   @time_in_stage += step
   is_last_rise = @stars == @rolls.size
+  is_overdone = @short_fuse is not none or @time_in_stage >= heat.time_afloat / 3
   match @stage {
     :under if @time_in_stage >= heat.time_under => @stage = :afloat
-    :afloat if is_last_rise and @time_in_stage >= heat.time_afloat / 3 => @stage = :split
-    :afloat if @time_in_stage >= heat.time_afloat => {
-      @stage = :under
-      @stars += 1
-    }
-    :split if @time_in_stage >= heat.time_split => @stage = :burst
+    :afloat if is_last_rise and is_overdone => @stage = :split
+    :afloat if @time_in_stage >= heat.time_afloat => @dive()
+    :split if @time_in_stage >= @fuse(heat) => @stage = :burst
     else => return
   }
 
   @time_in_stage = 0
+}
+
+fn Dumpling.dive(edit self) {
+  require @stars < @rolls.size
+
+  @stage = :under
+  @stars += 1
+  @time_in_stage = 0
+}
+
+// An overcooked one splits in its next step and not here, so that its warning is timed from the
+// first frame that shows it.
+pub fn Dumpling.stir(edit self) {
+  if not @is_up() or @short_fuse is not none { return }
+  if @stars < @rolls.size {
+    @dive()
+  } else {
+    @short_fuse = overcooked_time + if @stage == :split { @time_in_stage } else { 0 }
+  }
 }

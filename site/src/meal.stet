@@ -141,6 +141,8 @@ fn Meal.top_up(edit self, step: Step) {
   @time_since_drop = 0
 }
 
+pub fn Meal.stir(edit self) { @pot.stir() }
+
 pub fn Meal.scoop(edit self) {
   spec marked = (old @pot.floaters).filter(floater => floater.is_highlighted)
   claim @ladle == old @ladle + marked.map(floater => floater.dumpling.morsel())

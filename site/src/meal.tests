@@ -41,7 +41,7 @@ fn is_seam_clear(floater: Floater, pot: Pot) -> Bool {
   })
 }
 
-data Turn { frames_to_wait: u8, target: u8, guest: Guest }
+data Turn { frames_to_wait: u8, target: u8, guest: Guest, is_stirred: Bool }
 type Turns = List<Turn> where it.size <= 30
 
 // Boils for one frame, and adds up the time for which each dumpling's seam has been in the clear.
@@ -64,6 +64,7 @@ test "however a meal is played, no seam is buried in the crowd, and the meal end
   step: Step = if is_screen_slow { 50 } else { 17 }
   var meal = Meal(seed, heat), time_clear = Map<Int, Int>()
   for turn in turns {
+    if turn.is_stirred { meal.stir() }
     for _ in 0..turn.frames_to_wait { watch_frame(edit meal, edit time_clear, step, none) }
     aim = meal.pot.floaters.get(turn.target % 20)?.position
     watch_frame(edit meal, edit time_clear, step, aim)
@@ -73,6 +74,79 @@ test "however a meal is played, no seam is buried in the crowd, and the meal end
 
   for _ in 0..240_000 / step { watch_frame(edit meal, edit time_clear, step, none) }
   expect meal.is_over()
+}
+
+// A stir in every frame brings whole crowds up together, and splits them as soon as they're up.
+test "no seam is buried in a pot that's stirred without a rest" {
+  set_time_limit(5m)
+  heat = each(Heat.simmer, Heat.boil, Heat.furious)
+  step: Step = each(50, 17)
+  var meal = Meal(each(0..10), heat), time_clear = Map<Int, Int>()
+  while not meal.is_over() {
+    meal.stir()
+    watch_frame(edit meal, edit time_clear, step, none)
+  }
+
+  expect meal.burst_skins == 96
+}
+
+// The numbers of the dumplings that are up with this many stars.
+pub fn showing(meal: Meal, stars: Int) -> Text {
+  up = meal.pot.floaters.map(it => it.dumpling).filter(it => it.is_up() and it.stars == stars)
+  up.map(it => "{it.morsel().face}").sorted().join(" ")
+}
+
+fn surface(meal: Meal) -> List<Text> { [1, 2, 3].map(stars => showing(meal, stars)) }
+
+test "a stir rerolls all that's up, and a second stir does it again" {
+  var meal = Meal(7, :boil)
+  boil_for(edit meal, 4000, none)
+  expect surface(meal) == ["1 1 2 2 3 4 5 5 6 6 6 6", "", ""]
+  meal.stir()
+
+  // These are just before and at 4.25, 5.3 and 5.4 seconds.
+  for (time, ones) in [(200, ""), (50, "6"), (1000, "6"), (50, "4 6"), (50, "4 6")] {
+    boil_for(edit meal, time, none)
+    expect surface(meal) == [ones, "", ""]
+  }
+
+  boil_for(edit meal, 50, none)
+  expect surface(meal) == ["4 6", "1 1 1 1 2 2 3 4 4 5 5 6", ""]
+  expect (meal.left_to_cook(), meal.burst_skins) == (96, 0)
+
+  boil_for(edit meal, 600, none)
+  expect meal.pot.floaters.count(it => it.dumpling.is_up()) == 14
+  meal.stir()
+  expect surface(meal) == ["", "", ""]
+  boil_for(edit meal, 1350, none)
+  expect surface(meal)[1..] == ["", ""]
+  boil_for(edit meal, 50, none)
+  expect surface(meal)[1..] == ["2 3", "1 2 4 4 4 5 5 5 5 6 6 6"]
+}
+
+test "a stir does nothing while nothing is up" {
+  var meal = Meal(7, :boil)
+  boil_for(edit meal, 1000, none)
+  meal.stir()
+  boil_for(edit meal, 500, none)
+  expect surface(meal) == ["", "", ""]
+  boil_for(edit meal, 50, none)
+  expect surface(meal) == ["6", "", ""]
+}
+
+test "on Simmer, a stir gives the same numbers, for Simmer's own times" {
+  var meal = Meal(7, :simmer)
+  boil_for(edit meal, 5000, none)
+  twelve = meal.pot.floaters.filter(it => it.dumpling.is_up()).map(it => it.id)
+  meal.stir()
+  boil_for(edit meal, 1850, none)
+  expect showing(meal, 2) == ""
+  boil_for(edit meal, 50, none)
+  expect showing(meal, 2) == "1 1 1 1 2 2 3 4 4 5 5 6"
+  for (time, up) in [(5950, 12), (50, 0)] {
+    boil_for(edit meal, time, none)
+    expect meal.pot.floaters.count(it => twelve.has(it.id) and it.dumpling.is_up()) == up
+  }
 }
 
 // Tips these numbers, with one star each, in place of as many dumplings from the tray.
@@ -132,6 +206,23 @@ test "the bonus stops at 150, and two bursts in one frame lower it twice but tak
   expect (meal.burst_skins, meal.bowls.orders.bonus, meal.bowls.points()) == (2, 130, points)
   fill_orders(edit meal, 1)
   expect (meal.bowls.served[6].bonus, meal.bowls.orders.bonus) == (130, 150)
+}
+
+test "the bursts of overcooked dumplings are counted, and each lowers the bonus" {
+  var meal = Meal(7, :boil)
+  fill_orders(edit meal, 4)
+  var pot = Pot()
+  for _ in 0..2 { pot.add(Dumpling([1, 1, 1])) }
+  meal = Meal { ..meal, tray: meal.tray[2..], pot }
+  for _ in 0..3 {
+    boil_for(edit meal, 1400, none)
+    meal.stir()
+  }
+
+  boil_for(edit meal, 2400, none)
+  expect (meal.burst_skins, meal.bowls.orders.bonus) == (0, 150)
+  boil_for(edit meal, 50, none)
+  expect (meal.burst_skins, meal.bowls.orders.bonus) == (2, 130)
 }
 
 test "a meal that's left alone misses 12 orders, and no more once it's over" {
@@ -211,6 +302,7 @@ test "however a meal is played, its orders come in the pot's series and pay as a
     for _ in 0..turn.frames_to_wait { pass_frame(edit meal, edit model, step, none) }
     pass_frame(edit meal, edit model, step, meal.pot.floaters.get(turn.target % 12)?.position)
     meal.scoop()
+    if turn.is_stirred { meal.stir() }
     offer = meal.bowls.servings_for(turn.guest, meal.ladle).sum(serving => serving.points())
     before = meal.bowls.points()
     for morsel in meal.ladle { model.pour(Int(turn.guest), morsel.face) }

@@ -63,6 +63,13 @@ fn Floater.cooked(take self, step: Step, heat: Heat) -> Floater {
   self
 }
 
+pub fn Pot.stir(edit self) {
+  for edit floater in @floaters {
+    floater.dumpling.stir()
+    if not floater.dumpling.is_up() { floater.is_highlighted = false }
+  }
+}
+
 pub fn Pot.drift(edit self, step: Step) {
   claim @floaters.size == old @floaters.size
   claim every i, before in old @floaters {
