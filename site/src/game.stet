@@ -27,6 +27,11 @@ pub var playing_out = Effects()
 // The last bowl that each guest has begun to eat, if that was since the last scoop.
 pub var receipts = List<Feast>()
 
+pub live can_stir = @phase == :playing and not @meal.is_over()
+
+// A stir waits for the next frame, so that a release before then takes what's still seen to glow.
+var is_stir_due = false
+
 // However the player leaves a meal that's over, its score has been kept.
 tested claim if @meal.is_over() { records.best(@meal.heat) >= @meal.bowls.points() }
 
@@ -60,6 +65,7 @@ pub fn start(heat: Heat) {
   @meal = Meal(seed, heat)
   @phase = :playing
   @is_new_best = false
+  @is_stir_due = false
   @playing_out = Effects()
   @receipts.clear()
 }
@@ -105,6 +111,8 @@ pub fn advance(step: Step, aim: Vector?) {
   @time += seconds
   @playing_out.age(seconds)
   begin_effects()
+  if @is_stir_due and @can_stir { @meal.stir() }
+  @is_stir_due = false
   bonus_before = @meal.bowls.orders.bonus
   bursts = @meal.advance(step, aim)
   for burst in bursts { animate(:burst(burst.position)) }
@@ -132,6 +140,10 @@ fn keep_record() {
 fn finish() {
   if @phase == :welcome { @meal = Meal(1, :boil) }
   if @phase == :playing { @phase = :finished }
+}
+
+pub fn stir() {
+  if @can_stir { @is_stir_due = true }
 }
 
 pub fn scoop() {

@@ -6,12 +6,13 @@ import ./game
 import ./hand
 import ./vector { Vector, xy }
 
-pub type Action = tip(Guest) | pause
+pub type Action = tip(Guest) | stir | pause
 
 pub const commands: List<Command<Action>> = [
   Command { id: Action.tip(:panda), label: "Tip into Panda's bowl", keys: "1" },
   Command { id: Action.tip(:fox), label: "Tip into Fox's bowl", keys: "2" },
   Command { id: Action.tip(:frog), label: "Tip into Frog's bowl", keys: "3" },
+  Command { id: Action.stir, label: "Stir the pot", keys: "s" },
   Command { id: Action.pause, label: "Pause", keys: "escape" },
 ]
 
@@ -58,6 +59,7 @@ fn press(event: KeyboardEvent) {
     event.prevent_default()
     match command {
       :tip(guest) => hand.tip(guest)
+      :stir => game.stir()
       :pause => game.pause()
     }
   }

@@ -77,6 +77,7 @@ test "a key that's held does no more than one press of it, on any control" {
   // Each is the way to a control from the table, which ends with the control itself.
   ways: List<List<Text>> = [
     [css("#fox")],
+    ["Stir"],
     ["Mute"],
     ["Pause"],
     ["Pause", "Keep cooking"],

@@ -75,7 +75,7 @@ test "one press of Escape pauses, whatever the pointer and the focus are on" {
     css(".toolbar button:nth-child({i + 1})")
   })
 
-  buttons = tools + Guest.all.map(guest => css("#{guest.name}"))
+  buttons = tools + [css(".stir")] + Guest.all.map(guest => css("#{guest.name}"))
   expect buttons.size == tab.count(css("button"))
   for pointed_at in buttons + [css("#play")] {
     for focused in buttons {

@@ -133,6 +133,17 @@ pub fn Player.scoop_at(edit self, point: Vector) {
   _ = @twin.advance(0, none)
 }
 
+pub fn Player.stir(edit self) {
+  @tab.press("s")
+  @follow_stir()
+}
+
+// The page stirs in the extra frame that the tab draws after a step.
+pub fn Player.follow_stir(edit self) {
+  @twin.stir()
+  _ = @twin.advance(0, none)
+}
+
 pub fn Player.tip(edit self, guest: Guest) {
   @tab.click(css("#{guest.name}"))
   @twin.tip(guest)

@@ -7,6 +7,7 @@ import ./hand
 import ./keyboard
 import ./paint/scene { Scene }
 import ./seats { Receipt, Seat }
+import ./stir { StirButton }
 import ./welcome { Welcome }
 
 live is_table_laid = game.phase != :welcome
@@ -33,6 +34,7 @@ pub view Stage() {
     if not @is_table_laid {
       <Welcome/>
     } else {
+      <StirButton/>
       for guest in Guest.all { <Seat guest={guest}/> }
       <div role="status">
         for feast in game.receipts key feast { <Receipt feast={feast}/> }

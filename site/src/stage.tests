@@ -1,9 +1,12 @@
+import math { tau }
 import test_tabs { TestColor, css, wait }
+import ./dumpling { Heat }
 import ./meal { Meal }
 import ./paint/tableware
 import ./player { Player, first_split, sit_down, welcome_time }
 import ./pot { Floater }
-import ./vector { Vector, xy }
+import ./vector { Vector, polar, xy }
+import ./words
 
 with test_tabs
 
@@ -182,6 +185,53 @@ test "a fast screen doesn't shorten the seam's warning" {
   set_time_limit(5m)
   var player = sit_down(layout: :portrait, heat: :furious)
   expect frames_of_warning(edit player, 10) == 200
+}
+
+// Stirs every dumpling as soon as it's up, until the frame in which the first seam splits.
+fn overcook_one(edit player: Player) -> Floater {
+  loop {
+    player.boil(player.look_ahead(meal => meal.pot.floaters.any(it => it.dumpling.is_up())).0)
+    player.stir()
+    if first_split(player.twin) is some(doomed) { return doomed }
+  }
+}
+
+// Whether the ring around a split dumpling is still alight, this share of the way round.
+fn is_fuse_lit(player: Player, floater: Floater, share: F64) -> Bool {
+  color = player.color_at(floater.position + polar(43.0, tau * (share - 0.25)))
+  (color.r, color.g, color.b) == (0xff, 0x51, 0x47)
+}
+
+test "an overcooked dumpling shows its seam in every frame, and its ring runs out as it bursts" {
+  set_time_limit(5m)
+  (heat, frames) = each((Heat.simmer, 48), (Heat.furious, 40))
+  var player = sit_down(heat: heat), frames_with_seam = 0
+  doomed = overcook_one(edit player)
+  while find(player, doomed.id) is some(floater) {
+    expect shows_seam(player, floater) and player.scoreboard() == ["0", "96", "0"]
+    if frames - frames_with_seam == 10 {
+      share = 500.0 / F64(heat.time_split)
+      expect is_fuse_lit(player, floater, share - 0.03)
+      expect not is_fuse_lit(player, floater, share + 0.03)
+    }
+
+    frames_with_seam += 1
+    player.boil(1)
+  }
+
+  expect frames_with_seam == frames
+  expect player.scoreboard() == ["0", "95", "1"]
+}
+
+test "an overcooked dumpling can still be scooped, with all of its stars" {
+  set_time_limit(5m)
+  var player = sit_down()
+  doomed = overcook_one(edit player)
+  player.scoop_at(doomed.position)
+  expect player.twin.ladle.has(doomed.dumpling.morsel())
+  expect player.hint() == "Choose a bowl for {words.numbers(player.twin.ladle)}"
+  player.boil(50)
+  expect player.scoreboard()[2] == "0"
 }
 
 // A guest's head sways, and nothing else passes behind its ears.
