@@ -111,8 +111,7 @@ pub fn advance(step: Step, aim: Vector?) {
   @time += seconds
   @playing_out.age(seconds)
   begin_effects()
-  if @is_stir_due and @can_stir { @meal.stir() }
-  @is_stir_due = false
+  stir_if_due()
   bonus_before = @meal.bowls.orders.bonus
   bursts = @meal.advance(step, aim)
   for burst in bursts { animate(:burst(burst.position)) }
@@ -124,6 +123,15 @@ pub fn advance(step: Step, aim: Vector?) {
   if @phase == :playing and step > 0 { announce_changes() }
   keep_record()
   if @meal.is_over() and @playing_out.is_empty() { finish() }
+}
+
+fn stir_if_due() {
+  if @is_stir_due and @can_stir {
+    @meal.stir()
+    animate(:swirl)
+  }
+
+  @is_stir_due = false
 }
 
 fn announce_changes() {

@@ -21,6 +21,7 @@ pub fn play(happening: Happening) {
       tone(:sine, 420.0, 180.0, 0.12, 0.16)
       tone_after(40ms, :sine, 1760.0, 1740.0, 0.25, 0.03)
     }
+    :swirl => tone(:sine, 330.0, 110.0, 0.4, 0.1)
     :feast(feast) => fanfare(feast.serving.points())
     :penalty(_) | :bonus_change(_) => {}  // These come with a burst or a feast, which is heard.
   }

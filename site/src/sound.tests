@@ -20,7 +20,7 @@ fn fill_bowl(edit player: Player) {
   }
 }
 
-test "a scoop, a tip, a full bowl, a split and a burst each sound, unless Mute was pressed" {
+test "a scoop, a tip, a full bowl, a stir, a split and a burst each sound, unless Mute was pressed" {
   set_time_limit(5m)
   var player = sit_down(layout: :portrait)
   player.boil(80)
@@ -28,6 +28,7 @@ test "a scoop, a tip, a full bowl, a split and a burst each sound, unless Mute w
   if is_muted { player.tab.click("Mute") }
   earlier = heard().size
   fill_bowl(edit player)
+  player.stir()
   while player.scoreboard()[2] == "0" { player.boil(20) }
   since = heard()[earlier..]
   if is_muted {
@@ -35,6 +36,7 @@ test "a scoop, a tip, a full bowl, a split and a burst each sound, unless Mute w
   } else {
     for pitch in [220.0, 1760.0, 523.3, 210.0] { expect since.has(pitch) }
     expect Speaker.start.calls.any(call => call.args.tone.shape == :sawtooth)
+    expect Speaker.start.calls.any(call => call.args.tone.to == 110.0)
   }
 }
 

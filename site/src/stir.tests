@@ -1,8 +1,9 @@
+import math { tau }
 import test_tabs { css, wait }
 import ./currents { pot_radius }
 import ./layout { Layout }
 import ./player { Player, lower_left, middle, sit_down, window_size }
-import ./vector { xy }
+import ./vector { polar, xy }
 import ./words
 
 with test_tabs
@@ -128,6 +129,55 @@ test "a second finger stirs while the first holds the ladle, which then takes th
   expect risen.any(it => it.stars == 2)
   player.tab.finger_up()
   expect player.hint() == "Choose a bowl for {words.numbers(risen)}"
+}
+
+// Which of 60 points on a ring near the pot's edge have a swirl's foam on them. Nothing else there
+// is both pale and half clear, but for the edge of a bubble or a dumpling.
+fn foam(player: Player) -> List<Int> {
+  List.filled_by(60, i => i).filter(i => {
+    color = player.color_at(polar(230.0, F64(i) * tau / 60.0))
+    color.r > 240 and 120 < color.a < 190
+  })
+}
+
+fn is_swirling(player: Player) -> Bool { foam(player).size >= 10 }
+
+test "the broth swirls for a second, though nothing is up, and reduced motion keeps it from turning" {
+  set_time_limit(3m)
+  var player = sit_down()
+  is_reduced = each(true, false)
+  player.tab.set_reduced_motion(is_reduced)
+  expect not is_swirling(player)
+  player.stir()
+  before = foam(player)
+  expect is_swirling(player)
+  player.boil(2)
+  expect is_swirling(player) and (foam(player) == before) == is_reduced
+  player.boil(18)
+  expect not is_swirling(player)
+}
+
+test "nothing stirs on the welcome card, or is saved up for the meal" {
+  set_time_limit(3m)
+  player = sit_down()
+  player.tab.reload()
+  player.tab.press("s")
+  expect not is_swirling(player) and not player.tab.is_visible("Stir")
+  player.tab.click("Start cooking")
+  expect not is_swirling(player) and player.tab.is_visible("Stir")
+}
+
+test "nothing stirs once the meal is over, though the tally has yet to come" {
+  set_time_limit(10m)
+  var player = sit_down(heat: :furious)
+  while player.twin.left_to_cook() > 0 {
+    player.stir()
+    player.boil(20)
+  }
+
+  expect (player.hint(), player.scoreboard()) == ("That was the last one!", ["0", "0", "96"])
+  player.tab.press("s")
+  expect not is_swirling(player) and player.tab.is_disabled("Stir")
 }
 
 test "the button is large enough to press, and is clear of the broth, a receipt and the placemats" {

@@ -2,6 +2,7 @@
 import browser
 import math { tau }
 import ../bowls { Serving }
+import ../currents { pot_radius }
 import ../division { Places, bowl_size }
 import ../orders { burst_cost }
 import ../vector { Vector, polar, xy }
@@ -24,6 +25,29 @@ pub fn paint_splash(pen: Pen, progress: F64) {
       disc(pen, polar(reach, F64(i) * tau / 14.0), 2.5 + 4.0 * scatter(i, 2.0), "#ffd48a")
     }
   })
+}
+
+// Arms of foam wind out from the middle of the pot. They turn with the scene's clock, so that one
+// stir runs into the next, and reduced motion stills them.
+pub fn paint_swirl(pen: Pen, progress: F64, time: F64) {
+  place(pen, origin, turn: 5.0 * time, opacity: 1.5 * (1.0 - progress), () => {
+    brush.shaded_disc(pen, 150.0, "#3d1606aa", "#3d160600")
+    for arm in 0..5 {
+      place(pen, origin, turn: F64(arm) * tau / 5.0, () => paint_foam(pen))
+    }
+  })
+}
+
+fn paint_foam(pen: Pen) {
+  leading = List.filled_by(41, i => foam_edge(F64(i) / 40.0, 1.0))
+  trailing = List.filled_by(41, i => foam_edge(F64(40 - i) / 40.0, -1.0))
+  brush.polygon(pen, leading + trailing, "#ffe3b088")
+}
+
+// One side of an arm, which tapers at both ends, this share of the way along it.
+fn foam_edge(along: F64, side: F64) -> Vector {
+  half_width = 50.0 * along * (1.0 - along)
+  polar(12.0 + (pot_radius - 20.0) * along + side * half_width, -4.0 * along)
 }
 
 // The filling flies out at once, and the torn skin floats for a while.

@@ -36,7 +36,7 @@ pub fn paint_backdrop(pen: Pen, layout: Layout, is_table_laid: Bool) {
 
 pub fn Scene.paint(self, pen: Pen, meal: Meal) {
   prepare(pen, @layout)
-  place(pen, @layout.pot(), () => stove.paint_boiling(pen, @time))
+  place(pen, @layout.pot(), () => @paint_broth(pen))
   @paint_floaters(pen, meal, :under)
   if @is_table_laid {
     for guest in Guest.all { @paint_seat(pen, meal, guest) }
@@ -51,6 +51,13 @@ pub fn Scene.paint(self, pen: Pen, meal: Meal) {
 
   // These come last, so that nothing else can hide one.
   @paint_seams(pen, meal)
+}
+
+// Only the latest stir shows, or the foam of many would pile up.
+fn Scene.paint_broth(self, pen: Pen) {
+  stove.paint_boiling(pen, @time)
+  swirl = @effects.last_where(effect => effect.happening == :swirl) else return
+  flourishes.paint_swirl(pen, swirl.progress(), @time)
 }
 
 fn Scene.paint_seams(self, pen: Pen, meal: Meal) {
@@ -130,5 +137,6 @@ fn Scene.paint_effect(self, pen: Pen, effect: Effect) {
     }
     :pour(_) => {}          // The bowl swells, in paint_seat.
     :bonus_change(_) => {}  // The scoreboard shows this.
+    :swirl => {}  // This is beneath all the rest, in paint_broth.
   }
 }
