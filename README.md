@@ -176,7 +176,7 @@ It's all in site/src.
 | Views | app, stage, seats, slip, welcome, pause, help, tally, chips |
 
 The stage has three layouts: upright, landscape, and a panorama for a window that's under 520 pixels
-high and at least twice as wide.
+high and at least 1¾ times as wide.
 
 The page tests play through player.tests, which runs a twin of the page's meal to know where to aim.
 In a crowded pot, the twin drifts a few pixels from the page within a minute.

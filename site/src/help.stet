@@ -55,6 +55,12 @@ view Rules() {
     " What doesn't fit in a bowl starts that guest's next one."
   </p>
   <p>
+    <b>"Stirring."</b>
+    " Press Stir or S, as often as you like, and all the dumplings that are up take their next dive"
+    " at once. But one that has had its last dive is overcooked: its seam splits, and it bursts"
+    " within two and a half seconds unless you scoop it."
+  </p>
+  <p>
     <b>"The bowls."</b>
     " Only a full bowl of six scores. It's divided into whichever combinations pay best, using each"
     " dumpling at most once. Panda pays double for matches, Fox for runs and Frog for totals."

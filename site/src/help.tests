@@ -9,6 +9,15 @@ test "each example makes the combination that it's listed under" {
   }
 }
 
+test "the help explains stirring, and lists its key" with test_tabs {
+  set_time_limit(3m)
+  tab = sit_down().tab
+  tab.click("How to play")
+  expect tab.has_text(css(".help"), "Stirring. Press Stir or S, as often as you like,")
+  expect tab.has_text(css(".help"), "it bursts within two and a half seconds unless you scoop it.")
+  expect tab.texts(css(".help dl"))[0].contains("Stir the pot S ")
+}
+
 test "the help lists the prices, and holds the meal while it's open" with test_tabs {
   set_time_limit(3m)
   var player = sit_down(layout: :portrait)

@@ -109,7 +109,7 @@ kbd { position: absolute; top: 0.6em; right: 0.6em; background: #fff6; color: in
 :global(.panorama) .seat { font-size: calc(36 * var(--unit)) }
 :global(.panorama) .sum { font-size: 0.85em }
 :global(.panorama) .caption { inset: 0.3em 0.3em 0 6.2em; grid-template: 4.2em 1fr / 5.9em minmax(0, 1fr) }
-:global(.panorama) .favorite { align-self: end; font-size: 0.8em }
+:global(.panorama) .favorite { align-self: end; font-size: clamp(0.8em, 11px, 0.88em) }
 :global(.panorama) .forecast { grid-column: span 2; flex-direction: row; gap: 0.3em }
 
 @media (orientation: portrait) {

@@ -79,6 +79,26 @@ test "a placemat shows how far its order has got, and says when a tip would fill
   expect slip(player, :panda) == "1 1 1 30s"
 }
 
+test "on a small sideways phone, a receipt's lines and the orders' seconds are in 11 pixel type" {
+  set_time_limit(3m)
+  var player = sit_down(seed: pot_with_six_first)
+  tab = player.tab
+  player.serve_five(:panda)
+  player.scoop_at(lower_left)
+  tab.resize(667, 375)
+  scale = tab.bounding_box(css("#play")).width / Layout.panorama.width
+  player = Player { ..player, layout: :panorama, scale }
+  expect_legible(player, :panda)
+  player.tip(:panda)
+  player.boil(10)
+
+  // A line is 1.15 times as high as its type on a receipt, and 1.2 times on a placemat.
+  expect receipt(player) == ["+60", "Three alike 24", "Total of 10 6", "Order 30"]
+  expect tab.bounding_boxes(css(".receipt li")).all(line => line.height >= 11.0 * 1.15)
+  expect tab.bounding_boxes(css(".clock b")).all(seconds => seconds.height >= 11.0 * 1.2)
+  expect not tab.overflows_horizontally(css("html, .receipt, .slip"))
+}
+
 test "a number that starts the next bowl leaves the order open, and counts toward it" {
   set_time_limit(3m)
   var player = sit_down(layout: :portrait, seed: pot_with_six_last)

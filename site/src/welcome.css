@@ -56,4 +56,4 @@ button { height: auto; min-height: 0; padding: 0.6em 0.2em; font-size: inherit }
 }
 
 /* A panorama has that room after all. */
-:global(.panorama) .welcome { right: 0; width: 61% }
+:global(.panorama) .welcome { right: max(0px, 50% - 49cqw); width: 61% }

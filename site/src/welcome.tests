@@ -32,10 +32,10 @@ test "the welcome card fits every shape of window, with three records on it" {
   }
 }
 
-test "on a wide phone, the welcome card is clear of the pot" {
+test "on a sideways phone, the welcome card is clear of the pot" {
   set_time_limit(3m)
   tab = open_tab("/")
-  (width, height) = each((800, 360), (844, 390), (740, 360))
+  (width, height) = each((800, 360), (844, 390), (740, 360), (667, 375), (640, 360), (568, 320))
   tab.resize(width, height)
   expect_card_fits(tab)
 
