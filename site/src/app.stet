@@ -15,6 +15,10 @@ import ./words
 // So no handler can change what glows. The welcome card's pot is cooked ahead, and is never played.
 claim never uses Meal.advance except [stage.run, game.display_meal]
 
+// A stir takes marks away, so it's left to the frame loop too.
+claim never uses Meal.stir except [stage.run]
+claim never uses Meal.stir except [game.stir_if_due]
+
 // Only letting go of the ladle scoops. The page tests check which events let go of it.
 claim never uses Meal.scoop except [hand.release, hand.release_key]
 

@@ -35,6 +35,15 @@ pub type Dumpling {
   claim @stars <= @rolls.size
   // The help promises that one with fewer than three stars is safe to leave.
   claim @stage != :split or @stars >= 3
+  claim @stage != :split or @stars == @rolls.size
+  claim @time_in_stage >= 0
+  // Only one that has had its last dive is overcooked, and its seam still gives a full warning.
+  claim if @short_fuse is some(short) {
+    @stage != :under and @stars == @rolls.size and short >= 2000
+  }
+  claim if @short_fuse is some(short) and @is_up() {
+    short <= overcooked_time + if @stage == :split { @time_in_stage } else { 0 }
+  }
 
 pub fn Dumpling.new(take rolls: Rolls) -> Dumpling { Dumpling { rolls } }
 
@@ -45,6 +54,7 @@ pub fn Dumpling.rolled(edit rng: Rng) -> Dumpling {
 pub fn Dumpling.morsel(self) -> Morsel {
   // The claims about scooping call this too, so they wouldn't notice if it lost a star.
   claim result.stars == @stars
+  claim result.face == @rolls[@stars - 1]
 
   Morsel { face: @rolls[@stars - 1], stars: @stars }
 }
@@ -77,6 +87,7 @@ pub spec fn Dumpling.follows(self, before: Dumpling, step: Step) -> Bool {
 pub fn Dumpling.cook(edit self, step: Step, heat: Heat) {
   claim if @stage == :burst { old @stage == :burst or (old self).has_warned(step) }
   claim @follows(old self, step)
+  claim @rolls == old @rolls
 
   @time_in_stage += step
   is_last_rise = @stars == @rolls.size
@@ -100,13 +111,72 @@ fn Dumpling.dive(edit self) {
   @time_in_stage = 0
 }
 
+// This is the dumpling from `before`, just after a stir.
+pub spec fn Dumpling.follows_stirring(self, before: Dumpling) -> Bool {
+  if before.stage == :afloat and before.stars < before.rolls.size {
+    // It's just as an ordinary dive leaves it.
+    identical(self, Dumpling { rolls: before.rolls, stars: before.stars + 1 })
+  } else if before.stage is :afloat | :split {
+    @short_fuse is not none
+      and (before.short_fuse is none or @short_fuse == before.short_fuse)
+      and (@rolls, @stars, @stage, @time_in_stage)
+        == (before.rolls, before.stars, before.stage, before.time_in_stage)
+  } else {
+    identical(self, before)
+  }
+}
+
 // An overcooked one splits in its next step and not here, so that its warning is timed from the
 // first frame that shows it.
 pub fn Dumpling.stir(edit self) {
+  claim @follows_stirring(old self)
+
+  // It can't burst a dumpling, hide a seam, or move on the clock that times a seam's warning.
+  claim @follows(old self, 0) and (@stage == :burst) == (old @stage == :burst)
+
   if not @is_up() or @short_fuse is not none { return }
   if @stars < @rolls.size {
     @dive()
   } else {
     @short_fuse = overcooked_time + if @stage == :split { @time_in_stage } else { 0 }
   }
+}
+
+pub data Frame { is_stirred: Bool, step: Step }
+
+// Two copies of a dumpling that has had its last dive go through the same frames. One is stirred,
+// and perhaps stirred again, and the other is left alone. This is here only for its claims.
+pub fn stirred_and_unstirred(last: Dumpling, heat: Heat, frames: [Frame]) -> (Stage, Stage) {
+  require last.is_up() and last.stars == last.rolls.size
+
+  // The stirred one has burst once 2.5 seconds have passed, and no later than the other.
+  claim if frames.sum(frame => frame.step) >= 2500 { result.0 == :burst }
+  claim if result.1 == :burst { result.0 == :burst }
+
+  var stirred = copy last, unstirred = copy last
+  stirred.stir()
+  for i, frame in frames {
+    invariant stirred.is_ahead_of(unstirred, frames[..i].sum(it => it.step))
+
+    if frame.is_stirred { stirred.stir() }
+    stirred.cook(frame.step, heat)
+    unstirred.cook(frame.step, heat)
+  }
+
+  (stirred.stage, unstirred.stage)
+}
+
+// This long after its stir, it's on course to burst in time, and is no further from it than its
+// copy.
+spec fn Dumpling.is_ahead_of(self, unstirred: Dumpling, time: Int) -> Bool {
+  if @stage == :burst { return true }
+  short = @short_fuse else return false
+  unstirred.stars == unstirred.rolls.size
+    and (unstirred.short_fuse is none or unstirred.short_fuse == @short_fuse)
+    and match @stage {
+      :afloat => time == 0 and unstirred.stage == :afloat
+      else => time + max(short - @time_in_stage, 0) <= overcooked_time + longest_step
+        and (unstirred.stage == :afloat
+          or (unstirred.stage == :split and unstirred.time_in_stage <= @time_in_stage))
+    }
 }

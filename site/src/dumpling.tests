@@ -63,8 +63,6 @@ test "a stir overcooks one that has had its last dive, and a later stir buys it 
     == ["17700 afloat 6***", "{split} split 6***", "{burst} burst"]
 }
 
-data Frame { is_stirred: Bool, step: Step }
-
 test "however it's stirred, it shows each roll in turn, warns, and bursts in good time" (
   rolls: Rolls,
   heat: Heat,

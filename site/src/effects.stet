@@ -24,7 +24,7 @@ table duration(happening: Happening) -> F64 {
   :feast(_)        => 2.4
   :penalty(_)      => 2.0
   :bonus_change(_) => 2.0
-  :swirl => 1.0
+  :swirl           => 1.0
 }
 
 // This goes from 0 to 1.

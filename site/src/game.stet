@@ -126,6 +126,8 @@ pub fn advance(step: Step, aim: Vector?) {
 }
 
 fn stir_if_due() {
+  claim if old @phase != :playing { Meal.stir never called }
+
   if @is_stir_due and @can_stir {
     @meal.stir()
     animate(:swirl)

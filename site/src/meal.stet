@@ -141,7 +141,14 @@ fn Meal.top_up(edit self, step: Step) {
   @time_since_drop = 0
 }
 
-pub fn Meal.stir(edit self) { @pot.stir() }
+pub fn Meal.stir(edit self) {
+  claim @pot.follows_stirring(old @pot)
+
+  // The ladle, the bowls, the points, the orders, their clocks and the tray are as they were.
+  claim identical(self, Meal { ..old self, pot: @pot })
+
+  @pot.stir()
+}
 
 pub fn Meal.scoop(edit self) {
   spec marked = (old @pot.floaters).filter(floater => floater.is_highlighted)

@@ -63,7 +63,19 @@ fn Floater.cooked(take self, step: Step, heat: Heat) -> Floater {
   self
 }
 
+// Every dumpling is stirred where it is, and keeps its mark if it's still up.
+pub spec fn Pot.follows_stirring(self, before: Pot) -> Bool {
+  @floaters.size == before.floaters.size and every i, earlier in before.floaters {
+    dumpling = @floaters[i].dumpling
+    is_highlighted = earlier.is_highlighted and dumpling.stage != :under
+    dumpling.follows_stirring(earlier.dumpling)
+      and identical(@floaters[i], Floater { ..earlier, dumpling, is_highlighted })
+  }
+}
+
 pub fn Pot.stir(edit self) {
+  claim @follows_stirring(old self)
+
   for edit floater in @floaters {
     floater.dumpling.stir()
     if not floater.dumpling.is_up() { floater.is_highlighted = false }

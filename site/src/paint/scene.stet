@@ -137,6 +137,6 @@ fn Scene.paint_effect(self, pen: Pen, effect: Effect) {
     }
     :pour(_) => {}          // The bowl swells, in paint_seat.
     :bonus_change(_) => {}  // The scoreboard shows this.
-    :swirl => {}  // This is beneath all the rest, in paint_broth.
+    :swirl => {}            // This is beneath all the rest, in paint_broth.
   }
 }
