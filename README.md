@@ -62,6 +62,7 @@ been tried only in Chromium.
   However you stir, each dumpling of a named pot shows the same number for the same stars.
 - A stir takes effect in the next frame that's played. So if you let go of the ladle before that
   frame, it takes the dumplings that you still see glowing.
+- The broth swirls for a second after each stir. With reduced motion, the swirl fades without turning.
 
 ### Orders and the bonus
 
@@ -96,14 +97,15 @@ No proof says what the canvas shows. The tests read that back from its pixels, i
 - Proved: each frame ends with marks on just the dumplings that are up and within reach of an empty
   ladle, and one that's under the broth is never marked. A scoop moves the marked ones into the
   ladle, and leaves the rest as they were.
-- Checked by the compiler, for every handler: only the frame loop cooks or marks a meal that's being
-  played, and only the two functions for letting go scoop. That those are called for the release of
-  the pointer or of Space, and for nothing else, is only tested.
+- Checked by the compiler, for every handler: only the frame loop cooks, stirs or marks a meal that's
+  being played, and only the two functions for letting go scoop. That those are called for the release
+  of the pointer or of Space, and for nothing else, is only tested.
 - Only tested: measuring the reach, and that the rim is drawn there; that the marked dumplings glow,
   split ones too, from the frame in which they're marked; and that a release does scoop, even if the
   pointer has moved since the last frame, or a second finger has taken over.
 - Only tested: a press of the mouse, a finger or Space across a pause, for each way to pause and to
-  resume. test/lost_releases.py tries the releases that the page never hears.
+  resume. test/lost_releases.py tries the releases that the page never hears, and
+  test/between_frames.py one that comes between a stir and its frame.
 
 **Each full bowl is scored by its best division, using each dumpling at most once.**
 - Proved: tipping gives the chosen guest the ladle's own numbers and stars, in order, and changes
@@ -139,6 +141,20 @@ No proof says what the canvas shows. The tests read that back from its pixels, i
 - Only tested: that each bowl that's served joins the line, and begins as soon as the one before it
   ends; its ribbons and its receipt; that eating adds no points; and that the tally waits for it.
 
+**A stir is an early dive, and never an extra one.**
+- Proved: a stir sends under each dumpling that's up and has a dive left, with one more star and the
+  whole dive ahead of it. It overcooks the others that are up, and leaves alone those that are under.
+- Proved: it changes nothing outside the pot, so not the ladle, the bowls, the points, the bonus, the
+  orders or their clocks. It's never made during a pause or on the welcome card.
+- Proved: a dumpling's number depends only on its stars and its own list of rolls, which neither
+  stirring nor cooking changes.
+- Proved, of one dumpling that's cooked step by step: once it's overcooked, it has burst when 2.5
+  seconds have passed, and no later than if it had been left alone, however it's stirred again. That
+  a meal cooks each of its dumplings in that way is only tested.
+- Only tested: the times under the broth and at the surface; the key and the button, and that holding
+  one stirs once; that nothing stirs once the meal is over; the swirl and the red ring; and that a meal
+  with no stir plays as it did before there was stirring.
+
 **With the sound off, no sound starts.**
 - Proved, for every handler and task: a tone goes to the speaker only while the sound is on.
 - Checked by the compiler: only speaker.stet can use the browser's audio.
@@ -149,12 +165,14 @@ No proof says what the canvas shows. The tests read that back from its pixels, i
 **A dumpling never bursts without first showing a split seam.**
 - Proved: one can burst only from being split, and only after two seconds of that on the game's
   clock. A step of the game moves a seam's clock on by just that step, which is at most 50
-  milliseconds, and takes no dumpling out of the pot that hasn't given this warning.
+  milliseconds, and takes no dumpling out of the pot that hasn't given this warning. A stir takes
+  none out, and doesn't move a seam's clock.
 - Only tested: that a frame takes one step, of no longer than the time that has passed, and paints
   it; and that the canvas shows the seam in every frame until the burst. That's tried under the
-  ladle's rim, with reduced motion, and at 1, 20 and 100 frames a second.
+  ladle's rim, with reduced motion, at 1, 20 and 100 frames a second, and for an overcooked dumpling.
 - Seams are painted last. Crowded ones are read from the canvas in the opening of four meals, and
-  generated meals test that each is clear of the other seams for two seconds before it bursts.
+  generated meals, stirred or not, test that each is clear of the other seams for two seconds before
+  it bursts.
 
 It's also proved that the dumplings waiting, cooking, scooped, in bowls and burst always add up to
 96, and that a meal is over just when all 96 are in bowls or burst. A dumpling keeps its number while
@@ -173,7 +191,7 @@ It's all in site/src.
 | The rules, with no vars or views | combinations, division, dumpling, currents, pot, orders, bowls, meal |
 | State and input | game, hand, keyboard, records, sound, speaker |
 | The picture | layout, effects, paint/ |
-| Views | app, stage, seats, slip, welcome, pause, help, tally, chips |
+| Views | app, stage, seats, slip, stir, welcome, pause, help, tally, chips |
 
 The stage has three layouts: upright, landscape, and a panorama for a window that's under 520 pixels
 high and at least 1¾ times as wide.
