@@ -91,21 +91,26 @@ been tried only in Chromium.
 
 ## The rules that it keeps
 
-No proof says what the canvas shows. The tests read that back from its pixels, in Chromium.
+Three things apply to all of these rules.
+- No proof says what the page shows. The tests read that back, from the canvas's pixels too, in
+  Chromium.
+- No proof says what a press or a key does. That the controls scoop, tip, stir and pause when they
+  should is only tested.
+- Times are on the game's clock, which a frame moves on by 50 milliseconds at most. So below 20 frames
+  a second, everything takes longer in real time. That this clock stops in a pause, and never runs
+  faster than a real one, is only tested.
 
 **The ladle takes exactly the dumplings that are highlighted when you release it.**
-- Proved: each frame ends with marks on just the dumplings that are up and within reach of an empty
-  ladle, and one that's under the broth is never marked. A scoop moves the marked ones into the
-  ladle, and leaves the rest as they were.
-- Checked by the compiler, for every handler: only the frame loop cooks, stirs or marks a meal that's
-  being played, and only the two functions for letting go scoop. That those are called for the release
-  of the pointer or of Space, and for nothing else, is only tested.
-- Only tested: measuring the reach, and that the rim is drawn there; that the marked dumplings glow,
-  split ones too, from the frame in which they're marked; and that a release does scoop, even if the
-  pointer has moved since the last frame, or a second finger has taken over.
-- Only tested: a press of the mouse, a finger or Space across a pause, for each way to pause and to
-  resume. test/lost_releases.py tries the releases that the page never hears, and
-  test/between_frames.py one that comes between a stir and its frame.
+- Proved: each frame marks just the dumplings that are up and within reach of an empty ladle, and
+  never one that's under the broth. A scoop moves the marked ones into the ladle, and leaves the rest
+  as they were.
+- Checked by the compiler: in play, dumplings are cooked, stirred and marked only as part of a frame,
+  and only the code for letting go of the ladle can scoop.
+- Only tested: that the marked dumplings are the ones that glow, and that the ladle's reach is its rim,
+  around the pointer.
+- Only tested: that letting go scoops and nothing else does, even if the pointer has just moved, a
+  second finger has taken over, you've just stirred, or the press was held through a pause. Where a
+  finger holds the ladle, those tests press the pause button with a mouse, and not a second finger.
 
 **Each full bowl is scored by its best division, using each dumpling at most once.**
 - Proved: tipping gives the chosen guest the ladle's own numbers and stars, in order, and changes
@@ -113,8 +118,8 @@ No proof says what the canvas shows. The tests read that back from its pixels, i
 - Proved: a served bowl's combinations are real matches, runs or totals, and share no dumpling. Each
   pays its price for every star, or double for the guest's favorite, and no other division is worth
   more. The meal's points are exactly its served bowls' best divisions plus their bonuses.
-- Only tested: the prices themselves, which guest favors what, and that a press or a key chooses the
-  right guest. The scores are also compared with a separate model that tries every partition.
+- Only tested: the prices themselves, and which guest favors what. The scores are also compared with a
+  separate model that tries every division.
 
 **A bonus is paid just when a served bowl holds its guest's open order, and no order pays twice.**
 - Proved: each bowl is judged in turn against the order that's open by then. If it has a separate
@@ -123,15 +128,14 @@ No proof says what the canvas shows. The tests read that back from its pixels, i
 - Proved: the bonus starts at 30. A frame lowers it by 10 for each burst, to 30 at least, and changes
   no bowl that's been served.
 - Proved: an order is of its guest's kind, differs from the one before, and depends only on the pot
-  and on how many that guest has placed. Each begins with the heat's full time, which runs down by just
-  the game's steps until the meal is over. It's missed just when that time is up.
-- Only tested: the three times themselves, that a pause stops the clocks, that orders vary, the count
-  of filled orders, and all that the page shows of orders and the bonus. Generated meals are also
-  compared with a separate model of these rules.
+  and on how many that guest has placed. Each begins with the heat's full time, which runs down until
+  the meal is over. It's missed just when that time is up.
+- Only tested: the three times themselves, that orders vary, and the count of filled orders. Generated
+  meals are also compared with a separate model of these rules.
 
 **What a placemat says that tipping scores is what you get by tipping then.**
-- Proved: tipping serves exactly the bowls that the rules offered for that ladle and guest, with the
-  same divisions and bonuses.
+- Proved: tipping serves exactly the bowls that were forecast for that ladle and guest, with the same
+  divisions and bonuses.
 - Only tested: that the placemat adds those up and shows them, and keeps up when an order runs out or a
   burst lowers the bonus.
 
@@ -139,21 +143,21 @@ No proof says what the canvas shows. The tests read that back from its pixels, i
 - Proved: a guest is never eating two bowls at once. A bowl that joins a guest's line keeps its
   place, isn't lost or repeated, loses none of its time by waiting, and isn't cut short.
 - Only tested: that each bowl that's served joins the line, and begins as soon as the one before it
-  ends; its ribbons and its receipt; that eating adds no points; and that the tally waits for it.
+  ends; how long eating takes; its ribbons and its receipt; that eating adds no points; and that the
+  tally waits for it.
 
 **A stir is an early dive, and never an extra one.**
 - Proved: a stir sends under each dumpling that's up and has a dive left, with one more star and the
   whole dive ahead of it. It overcooks the others that are up, and leaves alone those that are under.
 - Proved: it changes nothing outside the pot, so not the ladle, the bowls, the points, the bonus, the
-  orders or their clocks. It's never made during a pause or on the welcome card.
-- Proved: a dumpling's number depends only on its stars and its own list of rolls, which neither
-  stirring nor cooking changes.
-- Proved, of one dumpling that's cooked step by step: once it's overcooked, it has burst when 2.5
-  seconds have passed, and no later than if it had been left alone, however it's stirred again. That
-  a meal cooks each of its dumplings in that way is only tested.
-- Only tested: the times under the broth and at the surface; the key and the button, and that holding
-  one stirs once; that nothing stirs once the meal is over; the swirl and the red ring; and that a meal
-  with no stir plays as it did before there was stirring.
+  orders or their clocks.
+- Proved: the pot is never stirred during a pause or on the welcome card. That a press made then isn't
+  saved up for later is only tested, and so is that nothing stirs once the meal is over.
+- Proved, of a single dumpling: stirring and cooking never change which number it shows for which
+  stars. Once it's overcooked, it bursts within 2.5 seconds, and no later than if it had been left
+  alone, however it's stirred again. That this holds for every dumpling in a meal is only tested.
+- Only tested: the times under the broth and at the surface, that holding the key or the button stirs
+  once, and that a meal with no stir plays as it did before there was stirring.
 
 **With the sound off, no sound starts.**
 - Proved, for every handler and task: a tone goes to the speaker only while the sound is on.
@@ -163,12 +167,9 @@ No proof says what the canvas shows. The tests read that back from its pixels, i
   sound. One that has already started plays out, for half a second at most.
 
 **A dumpling never bursts without first showing a split seam.**
-- Proved: one can burst only from being split, and only after two seconds of that on the game's
-  clock. A step of the game moves a seam's clock on by just that step, which is at most 50
-  milliseconds, and takes no dumpling out of the pot that hasn't given this warning. A stir takes
-  none out, and doesn't move a seam's clock.
-- Only tested: that a frame takes one step, of no longer than the time that has passed, and paints
-  it; and that the canvas shows the seam in every frame until the burst. That's tried under the
+- Proved: a dumpling bursts only after it has been split for two seconds, and none leaves the pot
+  without that warning unless it's scooped. A stir can't cut those two seconds short.
+- Only tested: that every frame is painted, and shows the seam until the burst. That's tried under the
   ladle's rim, with reduced motion, at 1, 20 and 100 frames a second, and for an overcooked dumpling.
 - Seams are painted last. Crowded ones are read from the canvas in the opening of four meals, and
   generated meals, stirred or not, test that each is clear of the other seams for two seconds before
@@ -179,8 +180,8 @@ It's also proved that the dumplings waiting, cooking, scooped, in bowls and burs
 it's up, gains one star with each dive, is scooped with all of its stars, and doesn't split with
 fewer than three. A pot is chosen at random only if the address names none.
 
-The numbers and stars on the canvas, the rerolls, the controls, the pause, the figures on the page,
-the saved scores, that dumplings do surface and that a meal does come to an end are only tested.
+These are only tested: that the same name always gives the same pot, that the rolls are fair, that
+dumplings do surface, that a meal does come to an end, and that best scores are saved.
 
 ## The code
 
