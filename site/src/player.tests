@@ -1,6 +1,6 @@
 // Plays the page while keeping a twin of its meal, which tells a test where the dumplings are.
 import math { tau }
-import test_tabs { BrowserTab, TestColor, css, open_tab, wait }
+import test_tabs { BrowserTab, TestColor, css, open_blank_tab, wait }
 import ./bowls { Guest }
 import ./dumpling { Heat }
 import ./layout { Layout }
@@ -26,8 +26,15 @@ pub table window_size(layout: Layout) -> (Int, Int) {
   :portrait  => (390, 800)
 }
 
-pub fn sit_down(layout: Layout = :landscape, heat: Heat = :boil, seed: Int = 7) -> Player {
-  tab = open_tab("/?pot={seed}")
+pub fn sit_down(
+  layout: Layout = :landscape,
+  heat: Heat = :boil,
+  seed: Int = 7,
+  has_touch_screen: Bool = false,
+) -> Player {
+  tab = open_blank_tab()
+  if has_touch_screen { tab.add_touch_screen() }
+  tab.visit("/?pot={seed}")
   (width, height) = window_size(layout)
   tab.resize(width, height)
   tab.set_frame_rate(20)
@@ -36,6 +43,13 @@ pub fn sit_down(layout: Layout = :landscape, heat: Heat = :boil, seed: Int = 7) 
   tab.click("Start cooking")
   scale = tab.bounding_box(css("#play")).width / layout.width
   Player { tab, twin: Meal(seed, heat), layout, scale }
+}
+
+// Four seconds into a meal on an upright phone.
+pub fn pick_up_phone() -> Player {
+  var player = sit_down(layout: :portrait, has_touch_screen: true)
+  player.boil(80)
+  player
 }
 
 pub fn Player.boil(edit self, frames: Int) {
@@ -78,6 +92,16 @@ pub fn Player.touch(self, point: Vector, finger: Int = 1) {
 
 pub fn Player.slide(self, point: Vector, finger: Int = 1) {
   @tab.finger_move(css("#play"), @pixel(point).x, @pixel(point).y, finger: finger)
+}
+
+pub fn Player.touch_middle_of(self, target: Str, finger: Int = 1) {
+  box = @tab.bounding_box(target)
+  @tab.finger_down(target, box.width / 2.0, box.height / 2.0, finger: finger)
+}
+
+pub fn Player.tap(self, target: Str, finger: Int = 1) {
+  @touch_middle_of(target, finger: finger)
+  @tab.finger_up(finger: finger)
 }
 
 pub fn Player.color_at(self, point: Vector) -> TestColor {
