@@ -1,5 +1,6 @@
-import test_tabs { css, wait }
-import ./player { middle, pick_up_phone }
+import test_tabs { becomes_true, css, wait }
+import ./bowls { Guest }
+import ./player { Player, middle, pick_up_phone, sit_down }
 
 with test_tabs
 
@@ -33,4 +34,134 @@ test "a second finger mutes, unmutes and opens the help, and a lone one mutes ju
   player.tap("Mute")
   wait(1s)
   expect player.tab.is_visible("Unmute")
+}
+
+type Screen = welcome | table | pause | help
+
+// Stir acts as it goes down, and is in stir.tests. The tally has a test of its own, below.
+table buttons(screen: Screen) -> List<Text> {
+  :welcome => ["Mute", "How to play", css("#simmer"), css("#boil"), css("#furious"), "Start cooking"]
+  :table   => ["Pause", "Mute", "How to play", css("#panda"), css("#fox"), css("#frog")]
+  :pause   => ["Keep cooking", "Give up this meal"]
+  :help    => ["Got it"]
+}
+
+// Begins afresh. At the table, the ladle is loaded.
+fn go_to(player: Player, screen: Screen) {
+  tab = player.tab
+  tab.store(:local, "sound", none)
+  tab.reload()
+  if screen == :welcome { return }
+  tab.click("Start cooking")
+  if screen == :pause { tab.click("Pause") }
+  if screen == :help { tab.click("How to play") }
+  if screen != :table { return }
+  tab.key_down("space")
+  expect becomes_true(5s, () => player.hint().starts_with("Let go"))
+  tab.key_up("space")
+}
+
+// Some words that do nothing when they're touched.
+table resting_place(screen: Screen) -> Text {
+  :welcome        => css(".welcome h2")
+  :table          => css(".hint")
+  :pause or :help => css("dialog h2")
+}
+
+// The fingers in the order in which they land and then lift. Finger 1 is on the button.
+const overlaps: List<List<Int>> = [[1, 1], [2, 1, 1, 2], [2, 1, 2, 1], [1, 2, 1, 2], [1, 2, 2, 1]]
+
+test "every button answers a finger as it does one click, whatever another finger does" {
+  set_time_limit(10m)
+  screen = Screen.all[each(0..4)]
+  button = buttons(screen)[each(0..buttons(screen).size)]
+  player = sit_down(layout: :portrait, has_touch_screen: true)
+  tab = player.tab
+  go_to(player, screen)
+  in_reach = if screen is :pause | :help { css("dialog button") } else { css("button:not(.stir)") }
+  expect tab.count(in_reach) == buttons(screen).size
+  tab.click(button)
+  clicked = tab.screen()
+  for order in overlaps {
+    go_to(player, screen)
+    for i, finger in order {
+      if order[..i].has(finger) {
+        tab.finger_up(finger: finger)
+      } else {
+        player.touch_middle_of(
+          if finger == 1 { button } else { resting_place(screen) },
+          finger: finger,
+        )
+      }
+    }
+
+    expect (order, tab.screen()) == (order, clicked)
+  }
+}
+
+test "a finger that slides off any button presses nothing, however short the slide" {
+  set_time_limit(10m)
+  screen = Screen.all[each(0..4)]
+  player = sit_down(layout: :portrait, has_touch_screen: true)
+  tab = player.tab
+  go_to(player, screen)
+  before = tab.screen()
+
+  // These are in pixels below the button. The first is too short for a browser to call it a slide.
+  slides: List<List<F64>> = [[4.0], [25.0], [25.0, -10.0]]
+  for has_company in [false, true] {
+    if has_company { player.touch_middle_of(resting_place(screen), finger: 2) }
+    for button in buttons(screen) {
+      box = tab.bounding_box(button)
+      for slide in slides {
+        tab.finger_down(button, box.width / 2.0, box.height - 4.0)
+        for below in slide { tab.finger_move(button, box.width / 2.0, box.height + below) }
+        tab.finger_up()
+        expect (button, slide, tab.screen()) == (button, slide, before)
+      }
+    }
+  }
+}
+
+test "a finger presses nothing that has come beneath it, or been covered, since it landed" {
+  set_time_limit(5m)
+  tab = pick_up_phone().tab
+  before = tab.screen()
+  tab.press("escape")
+  lid = tab.bounding_box(css("dialog"))
+  boxes = tab.bounding_boxes(css("button:not(.stir)"))
+  tab.press("escape")
+  for box in boxes {
+    (x, y) = (box.x + box.width / 2.0, box.y + box.height / 2.0)
+    tab.finger_down(css("main"), x, y)
+    tab.press("escape")
+    tab.finger_up()
+    expect tab.is_visible("The lid is on")
+
+    tab.finger_down(css("dialog"), x - lid.x, y - lid.y)
+    tab.press("escape")
+    tab.finger_up()
+    expect tab.screen() == before
+  }
+}
+
+test "the tally's buttons answer a second finger just once, even the data table's own" {
+  set_time_limit(10m)
+  var player = sit_down(layout: :portrait, heat: :furious, has_touch_screen: true)
+  tab = player.tab
+  player.play_until_left(80, guests: [Guest.fox])
+  while not tab.is_visible(css(".tally")) {
+    tab.press("s")
+    wait(1s)
+  }
+
+  player.touch_middle_of(css("dialog h2"))
+  for order in ["ascending", "descending"] {
+    player.tap(css("th button"), finger: 2)
+    expect tab.attribute(css("th:last-child"), "aria-sort") == order
+  }
+
+  player.tap("Cook another", finger: 2)
+  tab.finger_up()
+  expect player.scoreboard() == ["0", "96", "0"]
 }
