@@ -5,5 +5,7 @@ limits site
   may connect to self
   // So every sound goes through the port that app.stet makes its claim about.
   only site/src/speaker may use Media
+  // That's the port for clicking on the player's behalf.
+  only site/src/taps may use Navigation
 
 ui site/

@@ -61,6 +61,9 @@ canvas {
   touch-action: none;
 }
 
+/* A finger's lifting would go unheard if it had landed on a part that's since been redrawn. */
+button * { pointer-events: none }
+
 dialog {
   --border: #e6d3ac;
   background: var(--cream);

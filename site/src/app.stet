@@ -9,6 +9,7 @@ import ./sound
 import ./speaker { Speaker, WebAudio }
 import ./stage { Stage }
 import ./tally { Tally }
+import ./taps
 import ./words
 
 // Only the frame loop cooks the meal or marks its dumplings, and it paints each step that it takes.

@@ -147,12 +147,6 @@ pub fn tip(guest: Guest) {
   game.tip(guest)
 }
 
-// A finger that's lifted from a bowl makes no click if it has slid, or if another finger is down.
-pub fn lift_from_bowl(guest: Guest, event: PointerEvent) {
-  is_inside = 0.0 <= event.x <= event.width and 0.0 <= event.y <= event.height
-  if event.touch and is_inside { tip(guest) }
-}
-
 // The ladle makes room for the receipts.
 fn resting_beside() -> Guest {
   if game.receipts.is_empty() { return @offered_to }

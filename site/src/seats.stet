@@ -33,7 +33,6 @@ pub view Seat(guest: Guest) {
     style.--width={game.layout.seat_width}
     style.--height={game.layout.seat_height}
     on.pointerenter={hand.offer_to(guest)}
-    on.pointerup={hand.lift_from_bowl(guest, event)}
     on.click={hand.tip(guest)}
   >
     <span class="sr-only">

@@ -1,6 +1,7 @@
 import test_tabs { becomes_true, css, wait }
 import ./bowls { Guest }
 import ./player { Player, middle, pick_up_phone, sit_down }
+import ./words
 
 with test_tabs
 
@@ -143,6 +144,30 @@ test "a finger presses nothing that has come beneath it, or been covered, since 
     tab.finger_up()
     expect tab.screen() == before
   }
+}
+
+test "a lone finger that lingers on a button presses it once, as it lifts" {
+  set_time_limit(5m)
+  var player = pick_up_phone()
+  player.touch_middle_of("Mute")
+  player.boil(40)
+  expect player.tab.is_visible("Mute")
+  player.tab.finger_up()
+  expect player.tab.is_visible("Unmute")
+}
+
+test "a finger presses its button though the part that it landed on has gone" {
+  set_time_limit(5m)
+  var player = sit_down(layout: :portrait, heat: :furious, has_touch_screen: true)
+  player.boil(80)
+  player.scoop_at(middle)
+  player.touch_middle_of(css(".hint"))
+  gauge = player.tab.bounding_box(css("#fox .gauge"))
+  player.tab.finger_down(css("main"), gauge.x + 9.0, gauge.y + gauge.height / 2.0, finger: 2)
+  player.boil(230)
+  expect player.tab.has_text(css("#fox"), "Hurry!")
+  player.tab.finger_up(finger: 2)
+  expect player.tab.has_text(css("#fox"), "Fox has {words.numbers(player.twin.ladle)}.")
 }
 
 test "the tally's buttons answer a second finger just once, even the data table's own" {
