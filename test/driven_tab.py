@@ -32,8 +32,7 @@ class Tab:
         self.session = {}
         target = self.call("Target.createTarget", url="about:blank")
         self.session = self.call("Target.attachToTarget", flatten=True, **target)
-        self.call("Emulation.setDeviceMetricsOverride", width=900, height=600, mobile=False,
-                  deviceScaleFactor=1)
+        self.resize(900, 600)
         self.call("Page.enable")
         self.call("Page.addScriptToEvaluateOnNewDocument", source=FRAMES)
 
@@ -56,6 +55,11 @@ class Tab:
                           returnByValue=True)
         return reply["result"].get("value")
 
+    def resize(self, width, height, is_phone=False):
+        self.call("Emulation.setDeviceMetricsOverride", width=width, height=height,
+                  mobile=is_phone, deviceScaleFactor=1)
+        self.call("Emulation.setTouchEmulationEnabled", enabled=is_phone, maxTouchPoints=5)
+
     def expect(self, script, wanted):
         deadline = time.monotonic() + 30
         while (found := self.run(script)) != wanted:
@@ -76,6 +80,16 @@ class Tab:
             button = {} if step == "Moved" else {"button": "left", "clickCount": 1}
             self.call("Input.dispatchMouseEvent", type=f"mouse{step}", **button, **point)
 
+    def click(self, selector):
+        self.mouse(self.point(selector), "Moved", "Pressed", "Released")
+
+    def swipe(self, start, end):
+        for step in range(11):
+            x, y = (a + (b - a) * step / 10 for a, b in zip(start, end))
+            self.call("Input.dispatchTouchEvent", type="touchMove" if step else "touchStart",
+                      touchPoints=[{"x": x, "y": y}])
+        self.call("Input.dispatchTouchEvent", type="touchEnd", touchPoints=[])
+
     def key(self, key, *steps):
         code, number = KEYS[key]
         for step in steps:
@@ -89,7 +103,7 @@ class Tab:
         self.expect("!window.isOld && waiting.length > 0", True)
         self.run("boil(2)")
         for button in ["#boil", ".welcome .primary"]:
-            self.mouse(self.point(button), "Moved", "Pressed", "Released")
+            self.click(button)
         self.expect("!document.querySelector('.welcome')", True)
         self.run("boil(80)")
         return self.point("#play", across=350 / 1280)
