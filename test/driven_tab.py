@@ -1,7 +1,8 @@
 """Drives the built site through Chromium's own protocol, for the scripts beside this."""
 import functools, http.server, json, os, shutil, subprocess, tempfile, threading, time
 
-KEYS = {" ": ("Space", 32), "Escape": ("Escape", 27), "s": ("KeyS", 83), "S": ("KeyS", 83)}
+KEYS = {" ": ("Space", 32), "Escape": ("Escape", 27), "s": ("KeyS", 83), "S": ("KeyS", 83),
+        "1": ("Digit1", 49)}
 
 # The page gets a frame only when the test gives it one.
 FRAMES = """
@@ -23,11 +24,12 @@ class Site(http.server.SimpleHTTPRequestHandler):
 
 
 class Tab:
-    def __init__(self, profile):
+    def __init__(self, profile, flags):
         program = os.getenv("CHROME") or os.getenv("CHROME_PATH") or shutil.which("chromium")
         self.browser = subprocess.Popen(
             ["sh", "-c", 'exec "$@" 3<&0 4>&1 >/dev/null 2>&1', "sh", program or "google-chrome",
-             "--headless", "--no-sandbox", "--remote-debugging-pipe", f"--user-data-dir={profile}"],
+             "--headless", "--no-sandbox", "--remote-debugging-pipe", f"--user-data-dir={profile}",
+             *flags],
             stdin=subprocess.PIPE, stdout=subprocess.PIPE)
         self.session = {}
         target = self.call("Target.createTarget", url="about:blank")
@@ -72,7 +74,7 @@ class Tab:
         self.expect("document.querySelector('.hint').textContent", hint)
 
     def point(self, selector, across=0.5, down=0.5):
-        box = self.run(f"document.querySelector('{selector}').getBoundingClientRect().toJSON()")
+        box = self.run(f"document.querySelector({selector!r}).getBoundingClientRect().toJSON()")
         return {"x": box["x"] + across * box["width"], "y": box["y"] + down * box["height"]}
 
     def mouse(self, point, *steps):
@@ -83,11 +85,12 @@ class Tab:
     def click(self, selector):
         self.mouse(self.point(selector), "Moved", "Pressed", "Released")
 
-    def swipe(self, start, end):
-        for step in range(11):
-            x, y = (a + (b - a) * step / 10 for a, b in zip(start, end))
+    def swipe(self, start, end, fingers=1):
+        for step in range(7):
+            x, y = (a + (b - a) * step / 6 for a, b in zip(start, end))
+            points = [{"x": x + 10 * i, "y": y + 10 * i, "id": i} for i in range(fingers)]
             self.call("Input.dispatchTouchEvent", type="touchMove" if step else "touchStart",
-                      touchPoints=[{"x": x, "y": y}])
+                      touchPoints=points)
         self.call("Input.dispatchTouchEvent", type="touchEnd", touchPoints=[])
 
     def key(self, key, *steps):
@@ -108,13 +111,22 @@ class Tab:
         self.run("boil(80)")
         return self.point("#play", across=350 / 1280)
 
+    def finish_meal(self):
+        """Scoops and tips in the middle of the pot, and stirs, until the tally comes."""
+        while not self.run("!!document.querySelector('.tally')"):
+            self.key(" ", "Down")
+            self.run("boil(30)")
+            self.key(" ", "Up")
+            for key in "1s":
+                self.key(key, "Down", "Up")
 
-def play(check):
+
+def play(check, flags=()):
     site = functools.partial(Site, directory=os.environ["SITE"])
     server = http.server.ThreadingHTTPServer(("127.0.0.1", 0), site)
     threading.Thread(target=server.serve_forever, daemon=True).start()
     with tempfile.TemporaryDirectory(ignore_cleanup_errors=True) as profile:
-        tab = Tab(profile)
+        tab = Tab(profile, flags)
         try:
             check(tab, f"http://127.0.0.1:{server.server_port}/?pot=7")
         finally:
