@@ -26,6 +26,9 @@ main {
     var(--cloth);
 }
 
+/* A swipe that has nothing left to scroll would be the browser's Back, Forward or Reload. */
+:root:has(.meal) { overscroll-behavior: none }
+
 @media (height < 520px) {
   main { --hint-height: 28px; grid-template-rows: 44px minmax(0, 1fr) var(--hint-height) }
 }

@@ -48,7 +48,7 @@ fn close_help() {
 }
 
 view Page() {
-  <main class="light {game.layout.name}">
+  <main class="light {game.layout.name}" class.meal={game.phase != :welcome}>
     <header>
       <h1>"Dumpling Pot Dice"</h1>
       if game.phase != :welcome { <Scoreboard/> }
