@@ -1,6 +1,6 @@
 import test_tabs { css }
 import ./layout { Layout }
-import ./player { Player, lower_right, middle, off_the_pot, sit_down }
+import ./player { Player, lower_right, middle, off_the_pot, pick_up_phone, sit_down }
 import ./pot { ladle_radius }
 import ./vector { Vector, xy }
 
@@ -149,6 +149,40 @@ test "a finger that takes over the ladle scoops what glows when it's lifted" {
   expect player.glowing() == [3, 6, 6]
   player.tab.finger_up(finger: 2)
   expect player.hint() == "Choose a bowl for 3, 6, 6"
+}
+
+test "a thumb that rests on the cloth leaves the ladle to another finger" {
+  set_time_limit(3m)
+  player = pick_up_phone()
+  player.tab.finger_down(css("main"), 31.0, 476.0)
+  player.touch(middle, finger: 2)
+  expect player.glowing() == [3, 6, 6]
+  if each(true, false) {
+    player.tab.finger_move(css("main"), 35.0, 476.0)
+    player.tab.finger_up()
+    expect (player.hint(), player.glowing()) == ("Let go to scoop 3, 6, 6", [3, 6, 6])
+  }
+
+  player.tab.finger_up(finger: 2)
+  expect player.hint() == "Choose a bowl for 3, 6, 6"
+}
+
+test "a finger slides from the cloth to take the ladle, and to tip it" {
+  set_time_limit(3m)
+  player = pick_up_phone()
+  tab = player.tab
+  tab.finger_down(css("main"), 31.0, 476.0)
+  player.slide(middle)
+  expect player.glowing() == [3, 6, 6]
+  tab.finger_down(css("main"), 285.0, 297.0, finger: 2)
+  tab.finger_up(finger: 2)
+  expect (player.hint(), player.glowing()) == ("Let go to scoop 3, 6, 6", [3, 6, 6])
+  tab.finger_up()
+  expect player.hint() == "Choose a bowl for 3, 6, 6"
+  tab.finger_down(css("main"), 31.0, 476.0)
+  tab.finger_move(css("#panda"), 60.0, 60.0)
+  tab.finger_up()
+  expect tab.texts(css("#panda .outlook")) == ["3 of 6"]
 }
 
 type Gesture = land | slide | lift
