@@ -1,8 +1,10 @@
+import random
 import test_tabs { css }
 import ./layout { Layout }
 import ./player { Player, lower_right, middle, off_the_pot, pick_up_phone, sit_down }
 import ./pot { ladle_radius }
 import ./vector { Vector, xy }
+import ./words
 
 with test_tabs
 
@@ -245,4 +247,139 @@ test "however two fingers overlap, the one that's lifted from a bowl tips the la
 
   expect player.tab.texts(css(".seat .sr-only"))
     == ["Panda has nothing.", "Fox has nothing.", "Frog has 3, 6, 6."]
+}
+
+// On an upright phone, this is the cloth at the stage's left.
+const cloth = xy(-303.0, 431.0)
+
+// A model of the rule. The ladle goes to the first finger that lands or moves in the pot while it's
+// free, and stays with that one until it lifts.
+data Fingers { places: Map<Int, Vector> = Map(), holder: Int? = none }
+
+fn Fingers.put(edit self, finger: Int, at: Vector) {
+  @places[finger] = at
+  if @holder is none and at.length() < 320.0 { @holder = finger }
+}
+
+fn Fingers.aim(self) -> Vector? {
+  at = try @places.get(try @holder)
+  if at.length() < 320.0 { at } else { none }
+}
+
+test "whatever three fingers do, the ladle follows the first in the pot, and takes what glows" {
+  set_time_limit(10m)
+  var dice = random.new(each(0..4)), player = pick_up_phone(), fingers = Fingers {}, scoops = 0
+  for _ in 0..70 {
+    finger = 1 + dice.below(3)
+    places = player.twin.pot.floaters.filter(it => it.dumpling.is_up()).map(it => it.position)
+    to = if places.is_empty() or dice.below(2) == 0 {
+      cloth
+    } else {
+      places[dice.below(places.size)]
+    }
+
+    match (fingers.places.get(finger), dice.below(3)) {
+      (none, _) => {
+        player.touch(to, finger: finger)
+        fingers.put(finger, to)
+      }
+      (some(from), 0 | 1) => {
+        // Only the holder goes back to the cloth, since the way there may cross the pot.
+        is_trembling = to == cloth and fingers.holder != finger
+        next = if is_trembling { from + xy(4.0, 0.0) } else { to + xy(0.0, 4.0) }
+        player.slide(next, finger: finger)
+        fingers.put(finger, next)
+      }
+      else => {
+        player.tab.finger_up(finger: finger)
+        _ = fingers.places.swap_remove(finger)
+        if fingers.holder == finger {
+          fingers.holder = none
+          player.twin.scoop()
+        }
+      }
+    }
+
+    if not player.twin.ladle.is_empty() {
+      expect player.hint() == "Choose a bowl for {words.numbers(player.twin.ladle)}"
+      scoops += 1
+      player.tab.press("1")
+      player.twin.tip(:panda)
+      _ = player.twin.advance(0, none)
+      player.boil(10)
+    }
+
+    _ = player.twin.advance(0, fingers.aim())
+    glowing = player.twin.pot.highlighted()
+    expect player.hint()
+      == if glowing.is_empty() {
+        "Move the ladle over some dumplings"
+      } else {
+        "Let go to scoop {words.numbers(glowing)}"
+      }
+  }
+
+  expect scoops >= 2
+}
+
+test "a thumb anywhere on the cloth neither blocks nor moves a finger, the mouse or the keys" {
+  set_time_limit(5m)
+  player = pick_up_phone()
+  tab = player.tab
+  way = each("finger", "mouse", "keys")
+
+  // These are on the stage, under it and on the scoreboard. The thumb slips before it settles.
+  for (x, y) in [(31.0, 476.0), (20.0, 785.0), (20.0, 28.0)] {
+    tab.finger_down(css("main"), x + 40.0, y)
+    tab.finger_move(css("main"), x, y)
+    match way {
+      "finger" => player.touch(middle, finger: 2)
+      "mouse" => player.point_at(middle)
+      else => tab.press("space")
+    }
+
+    verb = if way == "finger" { "Let go" } else { "Press and let go" }
+    expect player.hint() == "{verb} to scoop 3, 6, 6"
+    tab.finger_move(css("main"), x + 4.0, y)
+    tab.finger_up()
+    expect player.hint() == "{verb} to scoop 3, 6, 6"
+
+    // This puts the ladle down again, with nothing in it.
+    if way == "finger" { tab.cancel_touch() } else { player.point_at(cloth) }
+    expect player.hint() == "Move the ladle over some dumplings"
+  }
+}
+
+test "however a resting thumb overlaps it, a drag from the cloth to a bowl tips the ladle" {
+  set_time_limit(10m)
+  var player = sit_down(layout: :portrait, heat: :simmer)
+  player.boil(80)
+  for gestures in mixtures(3, 3) {
+    while player.twin.pot.floaters.all(it => not it.dumpling.is_up()) { player.boil(20) }
+    player.scoop_at(player.twin.pot.floaters.filter(it => it.dumpling.is_up())[0].position)
+    for (finger, gesture) in gestures {
+      expect player.hint().starts_with("Choose a bowl") == not player.twin.ladle.is_empty()
+      match (finger, gesture) {
+        (2, :slide) => player.tab.finger_move(css("#frog"), 40.0, 70.0, finger: 2)
+        else => make_gesture(player, finger, gesture, xy(0.0, 440.0))
+      }
+
+      if (finger, gesture) == (2, :lift) { player.twin.tip(:frog) }
+    }
+
+    expect player.tab.texts(css("#frog .outlook")) == ["{player.twin.bowls.of(:frog).size} of 6"]
+  }
+}
+
+test "a drag from the cloth tips the ladle, unless a finger was in the pot before it began" {
+  set_time_limit(3m)
+  var player = pick_up_phone()
+  player.scoop_at(middle)
+  is_drag_first = each(true, false)
+  if is_drag_first { player.touch(cloth) }
+  player.touch(lower_right, finger: 2)
+  if not is_drag_first { player.touch(cloth) }
+  player.tab.finger_move(css("#panda"), 60.0, 60.0)
+  player.tab.finger_up()
+  expect player.tab.has_text(css("#panda"), "Panda has 3, 6, 6.") == is_drag_first
 }
