@@ -29,6 +29,9 @@ main {
 /* A swipe that has nothing left to scroll would be the browser's Back, Forward or Reload. */
 :root:has(.meal) { overscroll-behavior: none }
 
+/* Once a browser takes a slipping thumb for a scroll, no other finger reaches the ladle. */
+.meal { touch-action: pinch-zoom }
+
 @media (height < 520px) {
   main { --hint-height: 28px; grid-template-rows: 44px minmax(0, 1fr) var(--hint-height) }
 }

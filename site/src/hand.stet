@@ -20,6 +20,13 @@ live is_free = @grip == :loose or @is_in_doubt
 // This is measured from the middle of the pot.
 var pointing_at: Vector? = none
 
+// The pointer that last moved it.
+var last_pointer: Int? = none
+
+// The fingers that have been on the cloth while the ladle was free. They keep it from nobody, but
+// each can drag its load to a bowl.
+var on_cloth = Set<Int>()
+
 // How fast the arrow keys are moving it, in units a millisecond.
 var key_speed = 0.0
 
@@ -82,38 +89,49 @@ fn on_stage(event: PointerEvent) -> Vector {
 
 pub fn press(event: PointerEvent) {
   if event.button != 0 or not @is_free { return }
-  take_hold(:pointer(event.id))
+  if not event.touch { take_hold(:pointer(event.id)) }
   move(event)
 }
 
 pub fn move(event: PointerEvent) {
-  if not @is_free and @grip != :pointer(event.id) { return }
-  @pointing_at = on_stage(event) - game.layout.pot()
+  is_holder = @grip == :pointer(event.id)
+  if not @is_free and not is_holder { return }
+  point = on_stage(event) - game.layout.pot()
   if game.layout.guest_at(on_stage(event)) is some(guest) { offer_to(guest) }
 
-  // A finger can't hover. If it's moving the ladle it has hold of it, whenever it landed.
-  if event.touch and over_pot(@pointing_at) is not none { take_hold(:pointer(event.id)) }
+  // A finger can't hover. In the pot it has hold of the ladle, whenever it landed.
+  if event.touch and over_pot(point) is not none {
+    take_hold(:pointer(event.id))
+  } else if event.touch and not is_holder {
+    @on_cloth.add(event.id)
+    return
+  }
+
+  @pointing_at = point
+  @last_pointer = event.id
 }
 
 // An empty ladle scoops, and a loaded one is tipped if it has been dragged to a bowl.
 pub fn release(event: PointerEvent) {
-  if @grip != :pointer(event.id) { return }
-  @grip = :loose
+  is_holder = @grip == :pointer(event.id)
+  can_tip = is_holder or @on_cloth.has(event.id)
+  cancel(event)
   if game.meal.ladle.is_empty() {
-    game.scoop()
-  } else if game.layout.guest_at(on_stage(event)) is some(guest) {
+    if is_holder { game.scoop() }
+  } else if can_tip and game.layout.guest_at(on_stage(event)) is some(guest) {
     tip(guest)
   }
 }
 
-// The browser took the gesture away, so nothing is scooped.
+// Ends a press with nothing scooped, as when the browser takes the gesture away.
 pub fn cancel(event: PointerEvent) {
   if @grip == :pointer(event.id) { @grip = :loose }
+  _ = @on_cloth.swap_remove(event.id)
 }
 
 // A finger leaves as soon as it's lifted.
-pub fn leave() {
-  if @grip == :loose { @pointing_at = none }
+pub fn leave(event: PointerEvent) {
+  if @grip == :loose and @last_pointer == event.id { @pointing_at = none }
 }
 
 pub fn press_key() {

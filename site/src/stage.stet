@@ -29,7 +29,7 @@ pub view Stage() {
       on.pointerup={hand.release(event)}
       on.pointercancel={hand.cancel(event)}
       on.contextmenu={event.prevent_default()}
-      on.pointerleave={hand.leave()}
+      on.pointerleave={hand.leave(event)}
     ></canvas>
     if not @is_table_laid {
       <Welcome/>
