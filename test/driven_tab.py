@@ -17,6 +17,21 @@ FRAMES = """
   }
 """
 
+PIXELS = """
+  async function readPixels(png, points) {
+    const bytes = Uint8Array.from(atob(png), letter => letter.charCodeAt(0))
+    const picture = await createImageBitmap(new Blob([bytes]))
+    const { width, height } = picture
+    const pen = new OffscreenCanvas(width, height).getContext("2d", { willReadFrequently: true })
+    pen.drawImage(picture, 0, 0)
+    const { data } = pen.getImageData(0, 0, width, height)
+    return points.map(({ x, y }) => {
+      const at = 4 * (Math.floor(y) * width + Math.floor(x))
+      return [...data.subarray(at, at + 3)]
+    })
+  }
+"""
+
 
 class Site(http.server.SimpleHTTPRequestHandler):
     def log_message(self, *_):
@@ -36,7 +51,7 @@ class Tab:
         self.session = self.call("Target.attachToTarget", flatten=True, **target)
         self.resize(900, 600)
         self.call("Page.enable")
-        self.call("Page.addScriptToEvaluateOnNewDocument", source=FRAMES)
+        self.call("Page.addScriptToEvaluateOnNewDocument", source=FRAMES + PIXELS)
 
     def call(self, method, **params):
         request = {"id": 1, "method": method, "params": params, **self.session}
@@ -99,12 +114,20 @@ class Tab:
             self.call("Input.dispatchKeyEvent", type=f"key{step}", key=key, code=code,
                       windowsVirtualKeyCode=number)
 
-    def begin_meal(self, address):
-        """Plays four seconds on Boil, which brings up 3, 6, 6. Returns the middle of the pot."""
+    def pixels(self, points):
+        """The red, green and blue that the window shows at each point."""
+        picture = self.call("Page.captureScreenshot")["data"]
+        return self.run(f"readPixels({picture!r}, {json.dumps(points)})")
+
+    def visit(self, address):
         self.run("window.isOld = true")
         self.call("Page.navigate", url=address)
         self.expect("!window.isOld && waiting.length > 0", True)
         self.run("boil(2)")
+
+    def begin_meal(self, address):
+        """Plays four seconds on Boil, which brings up 3, 6, 6. Returns the middle of the pot."""
+        self.visit(address)
         for button in ["#boil", ".welcome .primary"]:
             self.click(button)
         self.expect("!document.querySelector('.welcome')", True)
