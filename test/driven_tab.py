@@ -8,9 +8,9 @@ KEYS = {" ": ("Space", 32), "Escape": ("Escape", 27), "s": ("KeyS", 83), "S": ("
 FRAMES = """
   let waiting = [], now = 0
   requestAnimationFrame = draw => waiting.push(draw)
-  async function boil(frames) {
+  async function boil(frames, milliseconds = 50) {
     for (; frames > 0; frames--) {
-      now += 50
+      now += milliseconds
       waiting.splice(0).forEach(draw => draw(now))
       await new Promise(setTimeout)
     }
