@@ -43,12 +43,16 @@ pub view Stage() {
   </div>
 }
 
+// A canvas is wiped when it's resized, and when the browser restarts its graphics.
 fn keep_backdrop(canvas: HTMLCanvasElement) {
+  ResizeObserver(_ => paint_backdrop(canvas)).observe(canvas)
+  canvas.on_contextrestored(_ => paint_backdrop(canvas))
+}
+
+fn paint_backdrop(canvas: HTMLCanvasElement) {
   pen = canvas.get_context("2d") else return
-  ResizeObserver(_ => {
-    match_screen(canvas)
-    scene.paint_backdrop(pen, game.layout, @is_table_laid)
-  }).observe(canvas)
+  match_screen(canvas)
+  scene.paint_backdrop(pen, game.layout, @is_table_laid)
 }
 
 // Every step is painted before anything else can happen, so the game is never ahead of its picture.
