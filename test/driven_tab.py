@@ -58,7 +58,7 @@ class Tab:
         self.browser.stdin.write(json.dumps(request).encode() + b"\0")
         self.browser.stdin.flush()
         while True:
-            message = b""
+            message = bytearray()
             while (byte := self.browser.stdout.read(1)) != b"\0":
                 assert byte, "Chromium has stopped"
                 message += byte

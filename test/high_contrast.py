@@ -8,13 +8,14 @@ from driven_tab import play
 
 # Each piece of text that's in sight, with the points that it covers.
 TEXTS = """(selector => {
-  const found = [], walker = document.createTreeWalker(document.querySelector(selector), 4)
+  const root = document.querySelector(selector), found = []
+  const walker = document.createTreeWalker(root, NodeFilter.SHOW_TEXT)
   for (let node; node = walker.nextNode();) {
     const range = new Range()
     range.selectNodeContents(node)
     const box = range.getClientRects()[0]
     if (!box || !node.data.trim() || node.parentElement.closest(".sr-only")) continue
-    if (box.bottom < innerHeight) found.push([node.data, box.toJSON()])
+    if (box.bottom < root.getBoundingClientRect().bottom) found.push([node.data, box.toJSON()])
   }
   return found
 })"""
@@ -46,19 +47,50 @@ def legible_words(tab, selector):
     return [words for words, _ in texts]
 
 
-def check(tab, address):
+def each_theme(tab):
     for scheme in ["light", "dark"]:
         tab.call("Emulation.setEmulatedMedia", features=[
             {"name": "forced-colors", "value": "active"},
             {"name": "prefers-color-scheme", "value": scheme}])
+        yield
+
+
+def check_heats(tab, address, wording):
+    """Each is read beneath the pointer and away from it, and has the same mark when it's chosen."""
+    for _ in each_theme(tab):
         tab.visit(address)
-        spots = [tab.point(heat, across=0.08) for heat in ["#simmer", "#boil", "#furious"]]
-        assert legible_words(tab, "#simmer") == ["Simmer", "Time to think"]
+        spots = [tab.point(heat, across=0.08) for heat in wording]
         chosen, plain, _ = tab.pixels(spots)
+        for heat, words in wording.items():
+            assert legible_words(tab, heat) == words
+            tab.click(heat)
+            assert legible_words(tab, heat) == words
+            assert tab.pixels(spots) == [chosen if it == heat else plain for it in wording]
         assert contrast(chosen, plain) >= 3, f"the chosen heat is {chosen}, and another is {plain}"
-        tab.click("#boil")
-        assert legible_words(tab, "#boil") == ["Boil", "Think fast"]
-        assert tab.pixels(spots) == [plain, chosen, plain]
+
+
+def check_screen(tab, selector, some_words):
+    for _ in each_theme(tab):
+        assert some_words in legible_words(tab, selector)
+
+
+def check(tab, address):
+    wording = {"#simmer": ["Simmer", "Time to think"], "#boil": ["Boil", "Think fast"],
+               "#furious": ["Furious", "Don't blink"]}
+    check_heats(tab, address, wording)
+    records = {"best_by_heat": {heat[1:]: 2312 for heat in wording}}
+    tab.run(f"localStorage.setItem('records', JSON.stringify({records}))")
+    check_heats(tab, address, {heat: [*words, "Best 2,312"] for heat, words in wording.items()})
+
+    check_screen(tab, "main", "Start cooking")
+    tab.begin_meal(address)
+    check_screen(tab, "main", "0 of 6")
+    for button, words in [("Pause", "Keep cooking"), ("How to play", "Got it")]:
+        tab.click(f"[aria-label='{button}']")
+        check_screen(tab, "dialog", words)
+        tab.click("dialog .primary")
+    tab.finish_meal()
+    check_screen(tab, "dialog", "Cook another")
 
 
 play(check)
