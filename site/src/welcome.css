@@ -29,6 +29,12 @@ button { height: auto; min-height: 0; padding: 0.6em 0.2em; font-size: inherit }
 .best { color: var(--primary-text); font-weight: 700 }
 .primary { font-size: 1.2em; font-weight: 700 }
 
+/* The look keeps a high-contrast theme from recoloring a pressed button, so it needs the theme's own. */
+@media (forced-colors: active) {
+  .heats [aria-pressed="true"] { background: Highlight; box-shadow: none; color: HighlightText }
+  .heats [aria-pressed="true"] small { color: inherit }
+}
+
 @media (orientation: portrait) {
   /* There's no hint yet, so the card can use its row, and stay off the pot. */
   .welcome { inset: auto 1% calc(6px - var(--hint-height)); translate: none; gap: 0.6em; padding: 1em 1.1em; font-size: max(12px, 25 * var(--unit)) }
