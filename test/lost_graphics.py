@@ -34,15 +34,11 @@ def expect_to_come_back(tab, screen):
     assert words_after == words
 
 
-def begin_meal(tab, address):
-    tab.resize(480, 320)  # A small window is much quicker to draw.
-    tab.begin_meal(address)
-    tab.resize(900, 600)
-    tab.expect("!!document.querySelector('.landscape')", True)
-
-
 def check(tab, address):
-    begin_meal(tab, address)
+    tab.visit(address)
+    expect_to_come_back(tab, "on the welcome card")
+    tab.begin_meal(address)
+    expect_to_come_back(tab, "in play")
     tab.key("Escape", "Down", "Up")
     expect_to_come_back(tab, "in a pause")
     tab.click("dialog .primary")
@@ -57,5 +53,4 @@ def check(tab, address):
     assert all(red > 60 for red, _, _ in colors), f"the pot and the placemats are {colors}"
 
 
-if __name__ == "__main__":
-    play(check, flags=WITH_GPU)
+play(check, flags=WITH_GPU)
