@@ -27,7 +27,8 @@ been tried only in Chromium.
 - A press that's held through a pause goes on as before. One that's let go during the pause takes
   nothing, and nor does the click or key that ends it.
 - The page can't hear a release in another window. So if you leave with the ladle dipped, it stays
-  dipped until the page learns otherwise, but it follows the mouse, and any new press takes it over.
+  dipped until the page learns otherwise, but it follows the mouse, and any new press takes it over,
+  except a finger's on the cloth.
 - One press of Escape pauses, whatever the pointer or the focus is on.
 - A bowl is served when it has six dumplings. What doesn't fit starts that guest's next bowl.
 - A full bowl scores at once, and play goes on while it's eaten. Each guest eats one bowl at a time,
@@ -46,6 +47,19 @@ been tried only in Chromium.
 - An address that ends in `?pot=42`, or any other number or word, always gives the same dumplings,
   and each guest the same series of orders, so a friend can try your pot. Where the dumplings drift
   depends on the screen's frame rate too.
+
+### Fingers
+
+- Every button answers a tap once, as the finger lifts, whether or not another finger is down. Only
+  Stir acts as it goes down.
+- A finger that slides off a button presses nothing, even if it slides back. Nor does it press a
+  button that has come beneath it, or been covered, since it landed.
+- The ladle goes to the first finger that lands or moves in the pot while it's free, and stays with
+  that one until it lifts.
+- A finger that has only been on the cloth keeps the ladle from nobody, and neither moves it nor lets
+  go of it. It can drag a loaded ladle to a bowl, unless another finger has held it all that time.
+- From the start of a meal until you're back at the welcome card, no swipe on the page leaves it or
+  reloads it. One finger scrolls only the dialogs, and two can still zoom from outside the stage.
 
 ### Stirring
 
@@ -85,9 +99,18 @@ been tried only in Chromium.
 - Before you tip, a placemat says "Fills the order" if it would, and its "Scores" includes the bonus.
   A bowl's receipt and its row in the tally have a line, "Order", with what it earned when it was
   served. The tally shows all six dumplings, and sets apart those that scored nothing.
-- The bonus is on the scoreboard, which shows each rise or fall for two seconds. A burst that lowers
-  it leaves "−10 bonus" where it burst, beneath any dumpling that drifts there.
+- The bonus is on the scoreboard, which shows its latest rise or fall for two seconds, or until the
+  next. A burst that lowers it leaves "−10 bonus" where it burst, beneath any dumpling that drifts
+  there.
 - An order that runs out in the very frame in which the last dumpling bursts counts as missed.
+
+### Limits
+
+- A phone's own gestures from the screen's edge are beyond the page, and can still leave a meal.
+- The second click of a double click on "Keep cooking" is an ordinary press, and can scoop.
+- S, 1, 2 and 3 go by what a key types, and not by where it is.
+- Very large text, or a screen as small as 320 pixels either way, can cut off or crowd parts of the
+  page.
 
 ## The rules that it keeps
 
@@ -109,8 +132,13 @@ Three things apply to all of these rules.
 - Only tested: that the marked dumplings are the ones that glow, and that the ladle's reach is its rim,
   around the pointer.
 - Only tested: that letting go scoops and nothing else does, even if the pointer has just moved, a
-  second finger has taken over, you've just stirred, or the press was held through a pause. Where a
-  finger holds the ladle, those tests press the pause button with a mouse, and not a second finger.
+  second finger has taken over, you've just stirred, or the press was held through a pause. Random
+  gestures of three fingers are also compared with a separate model of who has the ladle.
+
+**One tap presses one button, once, and never also what appears beneath the finger afterwards.**
+- Only tested: each button on the welcome card, at the table, in the pause and in the help, in every
+  order in which a second finger can land and lift. On the tally, a second finger sorts the bill and
+  presses "Cook another".
 
 **Each full bowl is scored by its best division, using each dumpling at most once.**
 - Proved: tipping gives the chosen guest the ladle's own numbers and stars, in order, and changes
@@ -181,7 +209,10 @@ it's up, gains one star with each dive, is scooped with all of its stars, and do
 fewer than three. A pot is chosen at random only if the address names none.
 
 These are only tested: that the same name always gives the same pot, that the rolls are fair, that
-dumplings do surface, that a meal does come to an end, and that best scores are saved.
+dumplings do surface, that a meal does come to an end, and that best scores are saved. So are these,
+by the scripts in test/: that no swipe leaves a meal, that the whole picture comes back when the
+browser restarts its graphics, and that the words are legible and the chosen heat is marked in both
+high-contrast themes. Their touch screen, graphics processor and themes are emulated.
 
 ## The code
 
@@ -190,7 +221,7 @@ It's all in site/src.
 | Part | Files |
 |-|-|
 | The rules, with no vars or views | combinations, division, dumpling, currents, pot, orders, bowls, meal |
-| State and input | game, hand, keyboard, records, sound, speaker |
+| State and input | game, hand, taps, keyboard, records, sound, speaker |
 | The picture | layout, effects, paint/ |
 | Views | app, stage, seats, slip, stir, welcome, pause, help, tally, chips |
 
