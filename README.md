@@ -10,7 +10,7 @@ been tried only in Chromium.
 
     stet run --watch                  # serves it at http://127.0.0.1:8080 (Node 22.15 or later)
     stet prove --thorough
-    stet test --thorough --scripts    # needs Chromium and Python, and takes about 13 minutes
+    stet test --thorough --scripts    # needs Chromium and Python, and takes about 17 minutes
 
 ## How to play
 
