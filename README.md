@@ -111,6 +111,10 @@ been tried only in Chromium.
 - S, 1, 2 and 3 go by what a key types, and not by where it is.
 - Very large text, or a screen as small as 320 pixels either way, can cut off or crowd parts of the
   page.
+- On a very short screen, a broad touch on the broth beside Stir can stir.
+- Several bursts at once can add up to more than full volume.
+- If the browser's storage is blocked or full, the notice that says so can cover the placemats'
+  forecasts.
 
 ## The rules that it keeps
 
