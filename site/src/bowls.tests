@@ -1,4 +1,5 @@
-import ./orders { Faces, plain, pot_with }
+import ./combinations { plain }
+import ./orders { Faces, pot_with }
 
 // Each bowl that's been served, as the points for its division and its bonus.
 fn earnings(bowls: Bowls) -> List<(Int, Int)> {

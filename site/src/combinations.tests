@@ -1,6 +1,8 @@
+// Dumplings with these numbers, and one star each.
+pub fn plain(faces: [Face]) -> List<Morsel> { faces.map(face => Morsel { face, stars: 1 }) }
+
 fn kinds_made_by(faces: [Face]) -> List<Kind> {
-  morsels = faces.map(face => Morsel { face, stars: 1 })
-  Kind.all.filter(kind => kind.is_made_by(morsels))
+  Kind.all.filter(kind => kind.is_made_by(plain(faces)))
 }
 
 test "dumplings that are alike make the match of their own size" {

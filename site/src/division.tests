@@ -1,6 +1,4 @@
-import ./combinations { Face }
-
-fn plain(faces: [Face]) -> List<Morsel> { faces.map(face => Morsel { face, stars: 1 }) }
+import ./combinations { plain }
 
 fn kinds(bowl: [Morsel], favorite: Family) -> List<Kind> {
   best_division(bowl, favorite).map(combination => combination.kind).sorted_by(kind => Int(kind))

@@ -1,11 +1,11 @@
 import test_tabs { css }
-import ./combinations { Face }
+import ./combinations { Face, plain }
 import ./player { middle, sit_down }
 
 test "each example makes the combination that it's listed under" {
   for kind in Kind.all {
     faces = example(kind).words().list().filter_map(word => Face.of(try word.to_int()))
-    expect kind.is_made_by(faces.map(face => Morsel { face, stars: 1 }))
+    expect kind.is_made_by(plain(faces))
   }
 }
 

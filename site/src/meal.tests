@@ -1,6 +1,6 @@
-import ./combinations { Face }
+import ./combinations { Face, plain }
 import ./currents { dumpling_radius, pot_radius }
-import ./orders { Faces, plain, pot_with, series }
+import ./orders { Faces, pot_with, series }
 import ./vector { xy }
 
 fn boil_for(edit meal: Meal, milliseconds: Int, aim: Vector?) {
@@ -91,7 +91,7 @@ test "no seam is buried in a pot that's stirred without a rest" {
 }
 
 // The numbers of the dumplings that are up with this many stars.
-pub fn showing(meal: Meal, stars: Int) -> Text {
+fn showing(meal: Meal, stars: Int) -> Text {
   up = meal.pot.floaters.map(it => it.dumpling).filter(it => it.is_up() and it.stars == stars)
   up.map(it => "{it.morsel().face}").sorted().join(" ")
 }
@@ -150,7 +150,7 @@ test "on Simmer, a stir gives the same numbers, for Simmer's own times" {
 }
 
 // Tips these numbers, with one star each, in place of as many dumplings from the tray.
-pub fn serve(edit meal: Meal, guest: Guest, faces: [Face]) {
+fn serve(edit meal: Meal, guest: Guest, faces: [Face]) {
   meal = Meal { ..meal, tray: meal.tray[faces.size..], ladle: plain(faces) }
   meal.tip(guest)
 }
@@ -188,7 +188,7 @@ test "an order can be filled until its last frame, and missing it leaves the bow
 }
 
 // A run of six fills any order of Fox's.
-pub fn fill_orders(edit meal: Meal, count: Int) {
+fn fill_orders(edit meal: Meal, count: Int) {
   for _ in 0..count { serve(edit meal, :fox, [1, 2, 3, 4, 5, 6]) }
 }
 

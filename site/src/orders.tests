@@ -1,4 +1,4 @@
-pub fn plain(faces: [Face]) -> List<Morsel> { faces.map(face => Morsel { face, stars: 1 }) }
+import ./combinations { plain }
 
 pub fn series(seed: Int, guest: Guest, count: Int) -> List<Faces> {
   var order = first_order(seed, guest), placed = List<Faces>()

@@ -1,8 +1,8 @@
 import test_tabs { css }
 import ./bowls { Bowls }
-import ./combinations { Morsel }
+import ./combinations { Morsel, plain }
 import ./dumpling { Heat }
-import ./orders { plain, pot_with }
+import ./orders { pot_with }
 import ./player { lower_left, lower_right, middle, pot_with_six_last, sit_down }
 
 with test_tabs
