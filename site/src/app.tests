@@ -57,8 +57,7 @@ fn shows_next_penalty(edit player: Player) -> Bool {
   player.boil(1)
   burst = before.first_where(it => player.twin.pot.floaters.all(left => left.id != it.id))
     else panic("one has just burst")
-  color = player.color_at(burst.position + xy(0.0, -31.0))
-  (color.r, color.g, color.b) == (0x8f, 0x0d, 0x18)
+  player.rgb_at(burst.position + xy(0.0, -31.0)) == 0x8f0d18
 }
 
 test "the bonus shows each rise and fall, and a burst that lowers it is marked where it burst" {

@@ -31,8 +31,7 @@ test "the ladle's rim is drawn around the pointer, as far out as it reaches" {
   player = sit_down()
   player.point_at(lower_right)
   for heading in [xy(1.0, 0.0), xy(0.0, 1.0), xy(-1.0, 0.0), xy(0.0, -1.0)] {
-    color = player.color_at(lower_right + heading * ladle_radius)
-    expect (color.r, color.g, color.b) == (0xf0, 0xc5, 0x65)
+    expect player.rgb_at(lower_right + heading * ladle_radius) == 0xf0c565
   }
 }
 

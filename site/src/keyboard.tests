@@ -116,6 +116,6 @@ test "each arrow takes the ladle to its own side of the pot, and no further" {
   )
   player.tab.key_down(key)
   player.boil(20)
-  rim = player.color_at(heading * (pot_radius - ladle_radius))
-  expect (rim.r, rim.g, rim.b) == (0xf0, 0xc5, 0x65)
+  rim = player.rgb_at(heading * (pot_radius - ladle_radius))
+  expect rim == 0xf0c565
 }

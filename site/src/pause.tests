@@ -90,10 +90,10 @@ test "one press of Escape pauses, whatever the pointer and the focus are on" {
   }
 }
 
-type Holder = mouse | finger | space
+type HolderKind = mouse | finger | space
 
 // Space brings the ladle to the middle, unless it's already over the pot.
-fn hold_middle(player: Player, holder: Holder) {
+fn hold_middle(player: Player, holder: HolderKind) {
   match holder {
     :mouse => {
       player.point_at(middle)
@@ -104,7 +104,7 @@ fn hold_middle(player: Player, holder: Holder) {
   }
 }
 
-fn let_go(player: Player, holder: Holder) {
+fn let_go(player: Player, holder: HolderKind) {
   match holder {
     :mouse => player.tab.pointer_up()
     :finger => player.tab.finger_up()
@@ -113,14 +113,14 @@ fn let_go(player: Player, holder: Holder) {
 }
 
 // The ladle is held over 3, 6, 6.
-fn dip_ladle(holder: Holder) -> Player {
+fn dip_ladle(holder: HolderKind) -> Player {
   var player = sit_down(layout: :portrait)
   player.boil(80)
   hold_middle(player, holder)
   player
 }
 
-fn expect_scoop(player: Player, holder: Holder) {
+fn expect_scoop(player: Player, holder: HolderKind) {
   expect player.hint() == "Let go to scoop 3, 6, 6"
   expect player.glowing() == [3, 6, 6]
   let_go(player, holder)
@@ -130,7 +130,7 @@ fn expect_scoop(player: Player, holder: Holder) {
 
 test "a press that's held through a pause scoops when it's let go" {
   set_time_limit(3m)
-  holder = Holder.all[each(0..3)]
+  holder = HolderKind.all[each(0..3)]
   var player = dip_ladle(holder)
   player.tab.press("escape")
   player.tab.press(if holder == :space { "enter" } else { "escape" })
@@ -173,11 +173,11 @@ type Lid = escape | button | help | leaving
 type Lifting = escape | enter | space | button | outside
 
 // A mouse that's held down can't click.
-fn push(player: Player, target: Str, holder: Holder?) {
+fn push(player: Player, target: Str, holder: HolderKind?) {
   if holder == :mouse { player.tab.tap(target) } else { player.tab.click(target) }
 }
 
-fn put_lid_on(player: Player, lid: Lid, holder: Holder) {
+fn put_lid_on(player: Player, lid: Lid, holder: HolderKind) {
   match lid {
     :escape => player.tab.press("escape")
     :button => push(player, "Pause", holder)
@@ -189,7 +189,7 @@ fn put_lid_on(player: Player, lid: Lid, holder: Holder) {
   }
 }
 
-fn lift_lid(player: Player, lifting: Lifting, holder: Holder?) {
+fn lift_lid(player: Player, lifting: Lifting, holder: HolderKind?) {
   tab = player.tab
   match lifting {
     :escape => tab.press("escape")
@@ -208,7 +208,7 @@ fn lift_lid(player: Player, lifting: Lifting, holder: Holder?) {
 
 test "whatever holds the ladle through whichever pause, it scoops when it's let go" {
   set_time_limit(3m)
-  (holder, lid) = (Holder.all[each(0..3)], Lid.all[each(0..4)])
+  (holder, lid) = (HolderKind.all[each(0..3)], Lid.all[each(0..4)])
   var player = dip_ladle(holder)
   for lifting in Lifting.all {
     if holder == :space and lifting == :space { continue }
@@ -224,7 +224,7 @@ test "whatever holds the ladle through whichever pause, it scoops when it's let 
 
 test "whatever lets go in whichever pause, it takes nothing, and the next press works" {
   set_time_limit(3m)
-  (holder, lid) = (Holder.all[each(0..3)], Lid.all[each(0..4)])
+  (holder, lid) = (HolderKind.all[each(0..3)], Lid.all[each(0..4)])
   player = dip_ladle(holder)
   for lifting in Lifting.all {
     put_lid_on(player, lid, holder)
@@ -244,9 +244,9 @@ test "whatever lets go in whichever pause, it takes nothing, and the next press 
 test "whichever release the page never hears, the ladle goes to the next thing that presses" {
   set_time_limit(3m)
   lost = each(0..3)
-  next = Holder.all[(lost + each(1, 2)) % 3]
-  player = dip_ladle(Holder.all[lost])
-  put_lid_on(player, :leaving, Holder.all[lost])
+  next = HolderKind.all[(lost + each(1, 2)) % 3]
+  player = dip_ladle(HolderKind.all[lost])
+  put_lid_on(player, :leaving, HolderKind.all[lost])
   lift_lid(player, :escape, none)
   hold_middle(player, next)
   expect_scoop(player, next)

@@ -13,6 +13,9 @@ pub const middle = xy(0.0, 0.0)
 pub const lower_right = xy(160.0, 110.0)
 pub const lower_left = xy(-90.0, 160.0)
 
+// These fill a bowl, with two dumplings over. Panda pays 30 for it.
+pub const opening_clusters = [middle, lower_right, lower_left]
+
 pub const off_the_pot = xy(330.0, 330.0)
 
 // How long a player looks at the welcome card.
@@ -20,7 +23,7 @@ pub const welcome_time = 100ms
 
 pub data Player { tab: BrowserTab, twin: Meal, layout: Layout, scale: F64 }
 
-pub table window_size(layout: Layout) -> (Int, Int) {
+table window_size(layout: Layout) -> (Int, Int) {
   :landscape => (900, 600)
   :panorama  => (800, 360)
   :portrait  => (390, 800)
@@ -50,6 +53,12 @@ pub fn pick_up_phone() -> Player {
   var player = sit_down(layout: :portrait, has_touch_screen: true)
   player.boil(80)
   player
+}
+
+// Small numbers and stars can't be read from a coarse screen.
+pub fn Player.use_fine_screen(self) {
+  (width, height) = window_size(@layout)
+  @tab.resize(width, height, pixel_ratio: 2.0)
 }
 
 pub fn Player.boil(edit self, frames: Int) {
@@ -108,12 +117,17 @@ pub fn Player.color_at(self, point: Vector) -> TestColor {
   @tab.color_at(css("#play"), @pixel(point).x, @pixel(point).y)
 }
 
+// The same color as 0xRRGGBB, to compare with one that's known exactly.
+pub fn Player.rgb_at(self, point: Vector) -> Int {
+  color = @color_at(point)
+  color.r * 0x10000 + color.g * 0x100 + color.b
+}
+
 // Each number has its own ink, so this looks for one along a line through the dumpling's middle.
 pub fn Player.drawn_face(self, at: Vector) -> Int? {
   inks = [0x2b2b33, 0x1663c7, 0x14803c, 0xc25200, 0x7d35c4, 0xd0164f]
   for x in -10..=10 {
-    color = @color_at(at + xy(F64(x), 8.0))
-    if inks.find(color.r * 0x10000 + color.g * 0x100 + color.b) is some(i) { return i + 1 }
+    if inks.find(@rgb_at(at + xy(F64(x), 8.0))) is some(i) { return i + 1 }
   }
 
   none
@@ -205,13 +219,18 @@ pub fn Player.let_the_rest_burst(edit self) {
 pub const pot_with_six_first = 82006
 pub const pot_with_six_last = 32193
 
+// Scoops at each place in turn, which takes a frame, and tips that ladleful for the guest.
+pub fn Player.serve_clusters(edit self, guest: Guest, places: [Vector]) {
+  for place in places {
+    @scoop_at(place)
+    @tip(guest)
+  }
+}
+
 // Gives the guest the five dumplings of the first two clusters, which takes 82 frames.
 pub fn Player.serve_five(edit self, guest: Guest) {
   @boil(80)
-  for cluster in [middle, lower_right] {
-    @scoop_at(cluster)
-    @tip(guest)
-  }
+  @serve_clusters(guest, [middle, lower_right])
 }
 
 // Panda has 6, 6, 6, 3, 1 and orders sixes, and then twos. The ladle has 2, 4, 4, 2, 3, 2, 2.

@@ -2,7 +2,7 @@ import test_tabs { css, wait }
 import ./currents { pot_radius }
 import ./layout { Layout }
 import ./paint/tableware
-import ./player { Player, lower_left, lower_right, middle, sit_down, window_size }
+import ./player { Player, lower_left, lower_right, middle, sit_down }
 import ./vector { Vector, xy }
 
 with test_tabs
@@ -21,11 +21,7 @@ fn drawn_counts(player: Player) -> List<Int> {
 test "a bowl fills, scores what it offered, and keeps what didn't fit" {
   set_time_limit(3m)
   var player = sit_down(layout: each(Layout.landscape, Layout.panorama, Layout.portrait))
-  player.boil(80)
-  player.scoop_at(middle)
-  player.tip(:panda)
-  player.scoop_at(lower_right)
-  player.tip(:panda)
+  player.serve_five(:panda)
   expect outlooks(player) == ["5 of 6", "0 of 6", "0 of 6"]
   expect drawn_counts(player) == [5, 0, 0]
   expect player.tab.texts(css(".sum")) == ["total 22"]
@@ -99,18 +95,10 @@ test "a finger that slides off a bowl tips nothing, and a tap tips once" {
 // Panda has five dumplings, and the ladle has seven.
 fn scoop_seven(layout: Layout) -> Player {
   var player = sit_down(layout: layout, seed: 70)
-  player.boil(80)
-  for cluster in [middle, lower_right] {
-    player.scoop_at(cluster)
-    player.tip(:panda)
-  }
-
+  player.serve_five(:panda)
   player.boil(486)
   player.scoop_at(xy(98.0, -136.0))
-
-  // The number on a dumpling that scored nothing is too small to read on a coarse screen.
-  (width, height) = window_size(layout)
-  player.tab.resize(width, height, pixel_ratio: 2.0)
+  player.use_fine_screen()
   player
 }
 
@@ -123,8 +111,7 @@ fn drawn_faces(player: Player, guest: Guest) -> List<Int> {
 
 // The line of the receipt that has the canvas's color at this point, counting from 1.
 fn line_at(player: Player, point: Vector) -> Int? {
-  color = player.color_at(point)
-  1 + try [0xff9ecb, 0x7fd8ff, 0xc3f25f].find(color.r * 0x10000 + color.g * 0x100 + color.b)
+  1 + try [0xff9ecb, 0x7fd8ff, 0xc3f25f].find(player.rgb_at(point))
 }
 
 // For each spot, the line whose ribbon leaves it for the middle of the bowl, or else a dash.
@@ -235,7 +222,7 @@ test "a meal that's given up leaves no bowl to be eaten in the next" {
 }
 
 // Scoops the oldest dumplings for this guest until a bowl is full. Returns the frames that it took.
-fn fill_bowl(edit player: Player, guest: Guest) -> Int {
+fn serve_until_full(edit player: Player, guest: Guest) -> Int {
   served = player.twin.bowls.served.size
   var frames = 0
   while player.twin.bowls.served.size == served {
@@ -250,13 +237,13 @@ test "play goes on while a guest eats, and only that guest's next bowl has to wa
   set_time_limit(5m)
   var player = sit_down()
   player.boil(80)
-  _ = fill_bowl(edit player, :panda)
+  _ = serve_until_full(edit player, :panda)
   expect receipts(player) == ["+30 Total of 10 6 Three alike 24"]
-  var frames = fill_bowl(edit player, :panda)
+  var frames = serve_until_full(edit player, :panda)
   expect player.scoreboard()[0] == "47"
   expect (ribbons(player, :panda), receipts(player)) == ("221211", [])
 
-  frames += fill_bowl(edit player, :fox)
+  frames += serve_until_full(edit player, :fox)
   foxs = "+24 Total of 10 6 Run of three 18"
   expect (ribbons(player, :fox), receipts(player)) == ("222111", [foxs])
 

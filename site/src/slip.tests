@@ -156,7 +156,7 @@ test "a ladleful fills two orders, and a later burst doesn't change what the sec
   // By now two dumplings have come up on one of the three penalties, which doesn't hide them.
   player.boil(44)
   expect (player.scoreboard(), player.bonus()) == (["219", "71", "13"], "60 ▼ −10")
-  player.tab.resize(800, 360, pixel_ratio: 2.0)
+  player.use_fine_screen()
   on_penalty = [xy(-150.0, -92.0), xy(-82.0, -129.0)]
   expect on_penalty.map(at => player.drawn_face(at)) == [some(1), some(3)]
   player.boil(5)

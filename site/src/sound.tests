@@ -1,5 +1,5 @@
 import test_tabs
-import ./player { Player, lower_left, lower_right, middle, sit_down }
+import ./player { opening_clusters, sit_down }
 
 type Ear {}
 
@@ -12,14 +12,6 @@ with test_tabs, Speaker = Ear {}
 // The pitch at which each tone began.
 fn heard() -> List<F64> { Speaker.start.calls.map(call => call.args.tone.from) }
 
-// It scores 30.
-fn fill_bowl(edit player: Player) {
-  for cluster in [middle, lower_right, lower_left] {
-    player.scoop_at(cluster)
-    player.tip(:panda)
-  }
-}
-
 test "a scoop, a tip, a full bowl, a stir, a split and a burst each sound, unless Mute was pressed" {
   set_time_limit(5m)
   var player = sit_down(layout: :portrait)
@@ -27,7 +19,7 @@ test "a scoop, a tip, a full bowl, a stir, a split and a burst each sound, unles
   is_muted = each(true, false)
   if is_muted { player.tab.click("Mute") }
   earlier = heard().size
-  fill_bowl(edit player)
+  player.serve_clusters(:panda, opening_clusters)
   player.stir()
   while player.scoreboard()[2] == "0" { player.boil(20) }
   since = heard()[earlier..]
@@ -44,7 +36,7 @@ test "Mute stops a fanfare's later notes" {
   set_time_limit(3m)
   var player = sit_down(layout: :portrait)
   player.boil(80)
-  fill_bowl(edit player)
+  player.serve_clusters(:panda, opening_clusters)
   is_muted = each(true, false)
   if is_muted { player.tab.click("Mute") }
   player.boil(20)

@@ -24,8 +24,7 @@ fn find(player: Player, id: Int) -> Floater? {
 fn drawn_stars(player: Player, at: Vector, scale: F64) -> Int {
   var stars = 0, was_gold = false
   for x in -30..=30 {
-    color = player.color_at(at + xy(F64(x), 30.0) * scale)
-    is_gold = (color.r, color.g, color.b) == (0xff, 0xd8, 0x4a)
+    is_gold = player.rgb_at(at + xy(F64(x), 30.0) * scale) == 0xffd84a
     if is_gold and not was_gold { stars += 1 }
     was_gold = is_gold
   }
@@ -54,9 +53,7 @@ test "a dumpling is drawn with its own stars in the pot, in the ladle and in a b
   set_time_limit(5m)
   var player = sit_down(heat: :furious)
   player.boil(345)
-
-  // Stars are too small to count on a coarse screen.
-  player.tab.resize(900, 600, pixel_ratio: 2.0)
+  player.use_fine_screen()
   (afloat, split) = ([8, 14, 19, 20, 23], [4, 18])
   chosen = (afloat[..] + split).filter_map(id => find(player, id))
   expect chosen.map(it => it.dumpling.stars) == [5, 4, 3, 2, 1, 5, 3]
@@ -198,8 +195,7 @@ fn overcook_one(edit player: Player) -> Floater {
 
 // Whether the ring around a split dumpling is still alight, this share of the way round.
 fn is_fuse_lit(player: Player, floater: Floater, share: F64) -> Bool {
-  color = player.color_at(floater.position + polar(43.0, tau * (share - 0.25)))
-  (color.r, color.g, color.b) == (0xff, 0x51, 0x47)
+  player.rgb_at(floater.position + polar(43.0, tau * (share - 0.25))) == 0xff5147
 }
 
 test "an overcooked dumpling shows its seam in every frame, and its ring runs out as it bursts" {

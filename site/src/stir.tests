@@ -2,7 +2,7 @@ import math { tau }
 import test_tabs { css, wait }
 import ./currents { pot_radius }
 import ./layout { Layout }
-import ./player { Player, lower_left, middle, sit_down, window_size }
+import ./player { Player, lower_left, middle, sit_down }
 import ./vector { polar, xy }
 import ./words
 
@@ -26,8 +26,7 @@ fn is_surface_bare(player: Player) -> Bool {
 fn at_first_roll(layout: Layout = :landscape) -> Player {
   var player = sit_down(layout: layout)
   player.boil(80)
-  (width, height) = window_size(layout)
-  player.tab.resize(width, height, pixel_ratio: 2.0)
+  player.use_fine_screen()
   player
 }
 
@@ -64,17 +63,17 @@ test "a stir leaves a loaded ladle, the orders and the bonus as they were" {
   expect drawn(player, 2) == "1 1 1 1 2 2 3 4 5"
 }
 
-type Holder = s | enter | mouse | finger
+type Stirrer = s | enter | mouse | finger
 
 test "holding the key or the button stirs once, and letting go doesn't stir again" {
   set_time_limit(5m)
   var player = at_first_roll()
   tab = player.tab
-  holder = each(Holder.s, Holder.enter, Holder.mouse, Holder.finger)
+  stirrer = each(Stirrer.s, Stirrer.enter, Stirrer.mouse, Stirrer.finger)
   tab.focus("Stir")
   tab.hover("Stir")
-  match holder {
-    :s | :enter => tab.key_down(holder.name)
+  match stirrer {
+    :s | :enter => tab.key_down(stirrer.name)
     :mouse => tab.pointer_down()
     :finger => tab.finger_down("Stir", 30.0, 30.0)
   }
@@ -82,11 +81,11 @@ test "holding the key or the button stirs once, and letting go doesn't stir agai
   player.follow_stir()
   for _ in 0..6 {
     player.boil(10)
-    if holder is :s | :enter { tab.key_repeat(holder.name) }
+    if stirrer is :s | :enter { tab.key_repeat(stirrer.name) }
   }
 
-  match holder {
-    :s | :enter => tab.key_up(holder.name)
+  match stirrer {
+    :s | :enter => tab.key_up(stirrer.name)
     :mouse => tab.pointer_up()
     :finger => tab.finger_up()
   }

@@ -3,7 +3,7 @@ import ./bowls { Bowls }
 import ./combinations { Morsel, plain }
 import ./dumpling { Heat }
 import ./orders { pot_with }
-import ./player { lower_left, lower_right, middle, pot_with_six_last, sit_down }
+import ./player { lower_left, opening_clusters, pot_with_six_last, sit_down }
 
 with test_tabs
 
@@ -71,11 +71,7 @@ test "a meal that's reloaded or given up before it's over has no tally, and sets
   var player = sit_down(layout: :portrait)
   tab = player.tab
   player.boil(80)
-  for cluster in [middle, lower_right, lower_left] {
-    player.scoop_at(cluster)
-    player.tip(:panda)
-  }
-
+  player.serve_clusters(:panda, opening_clusters)
   expect player.scoreboard() == ["30", "88", "0"]
   if each(true, false) {
     tab.reload()
