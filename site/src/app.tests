@@ -77,7 +77,7 @@ test "the bonus shows each rise and fall, and a burst that lowers it is marked w
 
   player.boil(41)
   expect not shows_next_penalty(edit player)
-  expect (player.bonus(), player.scoreboard()[0]) == ("30", "60")
+  expect (player.bonus(), player.scoreboard().points) == ("30", 60)
 }
 
 test "the bonus is in sight in every shape of window, and clear of the buttons" {

@@ -1,6 +1,6 @@
 import test_tabs { css, role, wait }
 import ./bowls { Guest }
-import ./player { Player, lower_right, middle, sit_down }
+import ./player { Player, Score, lower_right, middle, sit_down }
 
 with test_tabs
 
@@ -27,9 +27,9 @@ test "leaving the tab pauses the meal, and keeps a scoop that was half made" {
   expect player.tab.is_visible("The lid is on")
   player.tab.press("escape")
   player.boil(1)
-  expect player.scoreboard() == ["0", "96", "0"]
+  expect player.scoreboard() == Score { points: 0, left: 96, burst: 0 }
   player.tab.pointer_up()
-  expect player.scoreboard() == ["0", "93", "0"]
+  expect player.scoreboard() == Score { points: 0, left: 93, burst: 0 }
 }
 
 test "a meal that's given up leaves nothing in the next one" {
@@ -42,7 +42,7 @@ test "a meal that's given up leaves nothing in the next one" {
   player.tab.click("Give up this meal")
   expect not player.tab.overflows_horizontally(css("html"))
   player.tab.click("Start cooking")
-  expect player.scoreboard() == ["0", "96", "0"]
+  expect player.scoreboard() == Score { points: 0, left: 96, burst: 0 }
   expect player.tab.texts(css(".outlook")) == ["0 of 6", "0 of 6", "0 of 6"]
 }
 
@@ -125,7 +125,7 @@ fn expect_scoop(player: Player, holder: HolderKind) {
   expect player.glowing() == [3, 6, 6]
   let_go(player, holder)
   expect player.hint() == "Choose a bowl for 3, 6, 6"
-  expect player.scoreboard() == ["0", "93", "0"]
+  expect player.scoreboard() == Score { points: 0, left: 93, burst: 0 }
 }
 
 test "a press that's held through a pause scoops when it's let go" {
@@ -145,7 +145,7 @@ test "Space that's let go under the lid takes nothing, and nor does the Space th
   player.tab.key_up("space")
   expect player.tab.is_visible("The lid is on")
   player.tab.press("space")
-  expect player.scoreboard() == ["0", "96", "0"]
+  expect player.scoreboard() == Score { points: 0, left: 96, burst: 0 }
   expect player.hint() == "Press and let go to scoop 3, 6, 6"
   hold_middle(player, :mouse)
   expect_scoop(player, :mouse)
@@ -158,7 +158,7 @@ test "Space that's let go in another window takes nothing, and the next press wo
   player.tab.hide()
   player.tab.show()
   player.tab.click("Keep cooking")
-  expect player.scoreboard() == ["0", "96", "0"]
+  expect player.scoreboard() == Score { points: 0, left: 96, burst: 0 }
   if each(true, false) {
     hold_middle(player, :mouse)
     player.tab.pointer_up()
@@ -231,7 +231,7 @@ test "whatever lets go in whichever pause, it takes nothing, and the next press 
     let_go(player, holder)
     expect player.tab.is_visible(role(:dialog))
     lift_lid(player, lifting, none)
-    expect player.scoreboard() == ["0", "96", "0"]
+    expect player.scoreboard() == Score { points: 0, left: 96, burst: 0 }
     expect not player.tab.is_visible(role(:dialog))
     expect not player.hint().starts_with("Let go")
     hold_middle(player, holder)
@@ -271,7 +271,7 @@ test "a touch that's canceled under the lid takes nothing, and the next press wo
   player.tab.press("escape")
   player.tab.cancel_touch()
   player.tab.press("escape")
-  expect player.scoreboard() == ["0", "96", "0"]
+  expect player.scoreboard() == Score { points: 0, left: 96, burst: 0 }
   hold_middle(player, :space)
   expect_scoop(player, :space)
 }

@@ -187,11 +187,33 @@ pub fn Player.tip(edit self, guest: Guest) {
   @twin.tip(guest)
 }
 
-// The points, the dumplings left and the burst skins.
-pub fn Player.scoreboard(self) -> List<Text> { @tab.texts(css(".scoreboard > :not(.bonus) dd")) }
+// The scoreboard, but for the bonus.
+pub data Score { points: Int, left: Int, burst: Int }
+
+pub fn Player.scoreboard(self) -> Score {
+  shown = @tab.texts(css(".scoreboard > :not(.bonus) dd"))
+  [points, left, burst] = shown.map(figure) else panic("the scoreboard has {shown.size} figures")
+  Score { points, left, burst }
+}
+
+fn figure(shown: Text) -> Int {
+  number = shown.replace(",", "").to_int() else panic("{shown} isn't a number")
+  expect shown == number.with_commas()
+  number
+}
 
 // The bonus, and how it has just changed, if it has.
 pub fn Player.bonus(self) -> Text { @tab.texts(css(".bonus dd")).join(" ") }
+
+// Each receipt that shows, with a slash between its lines.
+pub fn Player.receipts(self) -> List<Text> {
+  whole = @tab.texts(css(".receipt"))
+  List.filled_by(whole.size, i => {
+    lines = @tab.texts(css(".receipt:nth-child({i + 1}) :is(div, strong, li)"))
+    expect lines.join(" ") == whole[i]
+    lines.join(" / ")
+  })
+}
 
 // Scoops the oldest dumpling that's up, with its neighbors. Returns false if none is up.
 pub fn Player.serve_oldest(edit self, guest: Guest) -> Bool {

@@ -2,7 +2,7 @@ import test_tabs { css, wait }
 import ./currents { pot_radius }
 import ./layout { Layout }
 import ./paint/tableware
-import ./player { Player, lower_left, lower_right, middle, sit_down }
+import ./player { Player, Score, lower_left, lower_right, middle, sit_down }
 import ./vector { Vector, xy }
 
 with test_tabs
@@ -25,16 +25,15 @@ test "a bowl fills, scores what it offered, and keeps what didn't fit" {
   expect outlooks(player) == ["5 of 6", "0 of 6", "0 of 6"]
   expect drawn_counts(player) == [5, 0, 0]
   expect player.tab.texts(css(".sum")) == ["total 22"]
-  expect player.scoreboard() == ["0", "91", "0"]
+  expect player.scoreboard() == Score { points: 0, left: 91, burst: 0 }
 
   // Panda pays 3 × 4 × 2 for three sixes, and 3 × 2 for the total of 3, 5 and 2.
   player.scoop_at(lower_left)
   expect outlooks(player) == ["Scores 30", "Makes 3 of 6", "Makes 3 of 6"]
   player.tip(:panda)
-  expect player.scoreboard() == ["30", "88", "0"]
+  expect player.scoreboard() == Score { points: 30, left: 88, burst: 0 }
   expect player.tab.has_text(css("#panda"), "Panda has 2, 5.")
-  expect player.tab.texts(css(".receipt strong")) == ["+30"]
-  expect player.tab.texts(css(".receipt li")).sorted() == ["Three alike 24", "Total of 10 6"]
+  expect player.receipts() == ["+30 / Three alike 24 / Total of 10 6"]
   expect player.tab.bounding_boxes(css(".receipt li")).all(line => line.height > 12.0)
   expect player.tab.texts(css(".sum")) == []
   player.boil(50)
@@ -130,20 +129,18 @@ fn ribbons(player: Player, guest: Guest) -> Text {
   lines.join("")
 }
 
-fn receipts(player: Player) -> List<Text> { player.tab.texts(css(".receipt")) }
-
 fn expect_first_bowl(player: Player) {
   expect drawn_faces(player, :panda) == [3, 3, 2, 6, 5, 4]
   expect ribbons(player, :panda) == "1-1111"
-  expect receipts(player) == ["Bowl 1 of 2 +45 Run of five 45"]
-  expect player.scoreboard()[0] == "167"
+  expect player.receipts() == ["Bowl 1 of 2 / +45 / Run of five 45"]
+  expect player.scoreboard().points == 167
 }
 
 fn expect_second_bowl(player: Player) {
   expect drawn_faces(player, :panda) == [2, 6, 6, 3, 2, 2]
   expect ribbons(player, :panda) == "122-11"
-  expect receipts(player) == ["Bowl 2 of 2 +122 Three alike 64 Pair 28 Order 30"]
-  expect player.scoreboard()[0] == "167"
+  expect player.receipts() == ["Bowl 2 of 2 / +122 / Three alike 64 / Pair 28 / Order 30"]
+  expect player.scoreboard().points == 167
 }
 
 // This receipt is one line short of the longest, which has three combinations and an order.
@@ -178,7 +175,7 @@ test "a ladleful of seven fills two bowls, and each is scored and eaten by itsel
   }
 
   player.boil(27)
-  expect receipts(player) == ["Bowl 1 of 2 +45 Run of five 45"]
+  expect player.receipts() == ["Bowl 1 of 2 / +45 / Run of five 45"]
   for frames in [1, 21] {
     player.boil(frames)
     expect_second_bowl(player)
@@ -188,7 +185,7 @@ test "a ladleful of seven fills two bowls, and each is scored and eaten by itsel
   player.boil(28)
   expect ribbons(player, :panda) == "------"
   expect drawn_counts(player) == [0, 0, 0]
-  expect player.scoreboard()[0] == "167"
+  expect player.scoreboard().points == 167
 }
 
 test "a pause stops the eating, which then goes on from where it was" {
@@ -215,8 +212,8 @@ test "a meal that's given up leaves no bowl to be eaten in the next" {
   player.tab.click("Give up this meal")
   player.tab.click("Start cooking")
   for _ in 0..6 {
-    expect (ribbons(player, :panda), receipts(player)) == ("------", [])
-    expect player.scoreboard() == ["0", "96", "0"]
+    expect (ribbons(player, :panda), player.receipts()) == ("------", [])
+    expect player.scoreboard() == Score { points: 0, left: 96, burst: 0 }
     player.boil(18)
   }
 }
@@ -238,17 +235,17 @@ test "play goes on while a guest eats, and only that guest's next bowl has to wa
   var player = sit_down()
   player.boil(80)
   _ = serve_until_full(edit player, :panda)
-  expect receipts(player) == ["+30 Total of 10 6 Three alike 24"]
+  expect player.receipts() == ["+30 / Total of 10 6 / Three alike 24"]
   var frames = serve_until_full(edit player, :panda)
-  expect player.scoreboard()[0] == "47"
-  expect (ribbons(player, :panda), receipts(player)) == ("221211", [])
+  expect player.scoreboard().points == 47
+  expect (ribbons(player, :panda), player.receipts()) == ("221211", [])
 
   frames += serve_until_full(edit player, :fox)
-  foxs = "+24 Total of 10 6 Run of three 18"
-  expect (ribbons(player, :fox), receipts(player)) == ("222111", [foxs])
+  foxs = "+24 / Total of 10 6 / Run of three 18"
+  expect (ribbons(player, :fox), player.receipts()) == ("222111", [foxs])
 
   player.boil(49 - frames)
   expect ribbons(player, :panda) == "21211-"
-  expect receipts(player) == [foxs, "+17 Run of three 9 Pair 8"]
-  expect player.scoreboard()[0] == "71"
+  expect player.receipts() == [foxs, "+17 / Run of three 9 / Pair 8"]
+  expect player.scoreboard().points == 71
 }

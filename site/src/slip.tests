@@ -2,7 +2,7 @@ import test_tabs { BoundingBox, css, wait }
 import ./dumpling { Heat }
 import ./layout { Layout }
 import ./player {
-  Player, lower_left, pot_with_six_first, pot_with_six_last, scoop_two_orders, sit_down,
+  Player, Score, lower_left, pot_with_six_first, pot_with_six_last, scoop_two_orders, sit_down,
 }
 import ./vector { xy }
 
@@ -24,8 +24,6 @@ fn slips(player: Player) -> List<Text> { Guest.all.map(guest => slip(player, gue
 fn forecast(player: Player, guest: Guest) -> Text {
   player.tab.texts(css("#{guest.name} .forecast")).join("")
 }
-
-fn receipt(player: Player) -> List<Text> { player.tab.texts(css(".receipt :is(strong, li)")) }
 
 fn lies_within(inner: BoundingBox, outer: BoundingBox) -> Bool {
   inner.x >= outer.x
@@ -73,8 +71,8 @@ test "a placemat shows how far its order has got, and says when a tip would fill
   expect_legible(player, :panda)
 
   player.tip(:panda)
-  expect receipt(player) == ["+60", "Three alike 24", "Total of 10 6", "Order 30"]
-  expect player.scoreboard()[0] == "60"
+  expect player.receipts() == ["+60 / Three alike 24 / Total of 10 6 / Order 30"]
+  expect player.scoreboard().points == 60
   expect player.tab.has_text(css("#panda"), "Panda has 2, 5.")
   expect slip(player, :panda) == "1 1 1 30s"
 }
@@ -93,7 +91,7 @@ test "on a small sideways phone, a receipt's lines and the orders' seconds are i
   player.boil(10)
 
   // A line is 1.15 times as high as its type on a receipt, and 1.2 times on a placemat.
-  expect receipt(player) == ["+60", "Three alike 24", "Total of 10 6", "Order 30"]
+  expect player.receipts() == ["+60 / Three alike 24 / Total of 10 6 / Order 30"]
   expect tab.bounding_boxes(css(".receipt li")).all(line => line.height >= 11.0 * 1.15)
   expect tab.bounding_boxes(css(".clock b")).all(seconds => seconds.height >= 11.0 * 1.2)
   expect not tab.overflows_horizontally(css("html, .receipt, .slip"))
@@ -106,7 +104,7 @@ test "a number that starts the next bowl leaves the order open, and counts towar
   player.scoop_at(lower_left)
   expect forecast(player, :panda) == "Scores 20"
   player.tip(:panda)
-  expect receipt(player) == ["+20", "Total of 21 20"]
+  expect player.receipts() == ["+20 / Total of 21 20"]
   expect (slip(player, :panda), player.bonus()) == ("6✓ 6 6 26s", "30")
 }
 
@@ -134,13 +132,13 @@ test "a pause stops an order's clock, which warns for five seconds and then runs
     == ("2✓ 3✓ 4✓ Hurry! 1s", "Scores 60 Fills the order")
   if each(true, false) {
     player.tip(:fox)
-    expect receipt(player) == ["+60", "Three alike 12", "Run of three 18", "Order 30"]
+    expect player.receipts() == ["+60 / Three alike 12 / Run of three 18 / Order 30"]
   } else {
     player.boil(1)
     expect (slip(player, :fox), forecast(player, :fox)) == ("4✓ 5 6 30s", "Scores 30")
     expect tab.has_text(css("#fox"), "Fox has 2, 3, 4, 4, 4.")
     player.tip(:fox)
-    expect receipt(player) == ["+30", "Three alike 12", "Run of three 18"]
+    expect player.receipts() == ["+30 / Three alike 12 / Run of three 18"]
   }
 }
 
@@ -150,17 +148,19 @@ test "a ladleful fills two orders, and a later burst doesn't change what the sec
   expect forecast(player, :panda) == "Scores 219 Fills 2 orders"
   expect_legible(player, :panda)
   player.tip(:panda)
-  expect (player.scoreboard(), player.bonus()) == (["219", "74", "10"], "90 ▲ +60")
-  expect receipt(player) == ["+75", "Run of three 21", "Three alike 24", "Order 30"]
+  expect (player.scoreboard(), player.bonus())
+    == (Score { points: 219, left: 74, burst: 10 }, "90 ▲ +60")
+  expect player.receipts() == ["Bowl 1 of 2 / +75 / Run of three 21 / Three alike 24 / Order 30"]
 
   // By now two dumplings have come up on one of the three penalties, which doesn't hide them.
   player.boil(44)
-  expect (player.scoreboard(), player.bonus()) == (["219", "71", "13"], "60 ▼ −10")
+  expect (player.scoreboard(), player.bonus())
+    == (Score { points: 219, left: 71, burst: 13 }, "60 ▼ −10")
   player.use_fine_screen()
   on_penalty = [xy(-150.0, -92.0), xy(-82.0, -129.0)]
   expect on_penalty.map(at => player.drawn_face(at)) == [some(1), some(3)]
   player.boil(5)
-  expect receipt(player) == ["+144", "Three alike 48", "Pair 36", "Order 60"]
+  expect player.receipts() == ["Bowl 2 of 2 / +144 / Three alike 48 / Pair 36 / Order 60"]
 }
 
 test "a placemat's offer falls with the bonus while the ladle is held, and is what's paid" {
@@ -173,9 +173,9 @@ test "a placemat's offer falls with the bonus while the ladle is held, and is wh
   player.boil(player.look_ahead(meal => meal.burst_skins > 0).0 - 1)
 
   // Fox has had a run of five and a bonus of 30. The next bowl, 3, 3, 2, 4, 1, 3, pays 36.
-  expect (player.scoreboard()[0], forecast(player, :fox)) == ("80", "Scores 96 Fills the order")
+  expect (player.scoreboard().points, forecast(player, :fox)) == (80, "Scores 96 Fills the order")
   player.boil(1)
-  expect (player.scoreboard()[0], forecast(player, :fox)) == ("80", "Scores 86 Fills the order")
+  expect (player.scoreboard().points, forecast(player, :fox)) == (80, "Scores 86 Fills the order")
   player.tip(:fox)
-  expect (player.scoreboard()[0], player.bonus()) == ("166", "80 ▲ +30")
+  expect (player.scoreboard().points, player.bonus()) == (166, "80 ▲ +30")
 }

@@ -21,7 +21,7 @@ test "a scoop, a tip, a full bowl, a stir, a split and a burst each sound, unles
   earlier = heard().size
   player.serve_clusters(:panda, opening_clusters)
   player.stir()
-  while player.scoreboard()[2] == "0" { player.boil(20) }
+  while player.scoreboard().burst == 0 { player.boil(20) }
   since = heard()[earlier..]
   if is_muted {
     expect since == []

@@ -3,7 +3,7 @@ import test_tabs { TestColor, css, wait }
 import ./dumpling { Heat }
 import ./meal { Meal }
 import ./paint/tableware
-import ./player { Player, first_split, sit_down, welcome_time }
+import ./player { Player, Score, first_split, sit_down, welcome_time }
 import ./pot { Floater }
 import ./vector { Vector, polar, xy }
 import ./words
@@ -88,13 +88,13 @@ test "the canvas shows a split seam in every frame until the burst, even under t
   player.point_at(doomed.position + xy(0.0, 58.0))
   while find(player, doomed.id) is some(floater) {
     expect shows_seam(player, floater)
-    expect player.scoreboard() == ["0", "96", "0"]
+    expect player.scoreboard() == Score { points: 0, left: 96, burst: 0 }
     frames_with_seam += 1
     player.boil(1)
   }
 
   expect frames_with_seam == 60
-  expect player.scoreboard() == ["0", "95", "1"]
+  expect player.scoreboard() == Score { points: 0, left: 95, burst: 1 }
 }
 
 test "a seam shows though another split dumpling is shoved over it" {
@@ -155,13 +155,13 @@ fn frames_of_warning(edit player: Player, frame_ms: Int) -> Int {
   while first_split(player.twin) is none { pass_frame(edit player, frame_ms) }
 
   var frames_with_seam = 0
-  while player.scoreboard() == ["0", "96", "0"] {
+  while player.scoreboard() == Score { points: 0, left: 96, burst: 0 } {
     expect shows_seam(player, find(player, doomed.id) else panic("it should have burst by now"))
     frames_with_seam += 1
     pass_frame(edit player, frame_ms)
   }
 
-  expect player.scoreboard() == ["0", "95", "1"]
+  expect player.scoreboard() == Score { points: 0, left: 95, burst: 1 }
   frames_with_seam
 }
 
@@ -204,7 +204,8 @@ test "an overcooked dumpling shows its seam in every frame, and its ring runs ou
   var player = sit_down(heat: heat), frames_with_seam = 0
   doomed = overcook_one(edit player)
   while find(player, doomed.id) is some(floater) {
-    expect shows_seam(player, floater) and player.scoreboard() == ["0", "96", "0"]
+    expect shows_seam(player, floater)
+      and player.scoreboard() == Score { points: 0, left: 96, burst: 0 }
     if frames - frames_with_seam == 10 {
       share = 500.0 / F64(heat.time_split)
       expect is_fuse_lit(player, floater, share - 0.03)
@@ -216,7 +217,7 @@ test "an overcooked dumpling shows its seam in every frame, and its ring runs ou
   }
 
   expect frames_with_seam == frames
-  expect player.scoreboard() == ["0", "95", "1"]
+  expect player.scoreboard() == Score { points: 0, left: 95, burst: 1 }
 }
 
 test "an overcooked dumpling can still be scooped, with all of its stars" {
@@ -227,7 +228,7 @@ test "an overcooked dumpling can still be scooped, with all of its stars" {
   expect player.twin.ladle.has(doomed.dumpling.morsel())
   expect player.hint() == "Choose a bowl for {words.numbers(player.twin.ladle)}"
   player.boil(50)
-  expect player.scoreboard()[2] == "0"
+  expect player.scoreboard().burst == 0
 }
 
 // A guest's head sways, and nothing else passes behind its ears.

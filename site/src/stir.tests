@@ -2,7 +2,7 @@ import math { tau }
 import test_tabs { css, wait }
 import ./currents { pot_radius }
 import ./layout { Layout }
-import ./player { Player, lower_left, middle, sit_down }
+import ./player { Player, Score, lower_left, middle, sit_down }
 import ./vector { polar, xy }
 import ./words
 
@@ -38,7 +38,7 @@ test "S rerolls the dumplings that are up, and so does the button" {
   expect is_surface_bare(player)
   player.boil(28)
   expect (drawn(player, 1), drawn(player, 2)) == ("4 6", second_roll)
-  expect player.scoreboard() == ["0", "96", "0"]
+  expect player.scoreboard() == Score { points: 0, left: 96, burst: 0 }
 
   player.boil(12)
   player.tab.click("Stir")
@@ -57,7 +57,7 @@ test "a stir leaves a loaded ladle, the orders and the bonus as they were" {
   player.tip(:panda)
   expect player.tab.texts(css("#panda :is(.wanted, .clock, .outlook)"))
     == ["5", "5", "5", "26s", "3 of 6"]
-  expect (player.scoreboard()[0], player.bonus()) == ("0", "30")
+  expect (player.scoreboard().points, player.bonus()) == (0, "30")
   expect player.twin.bowls.of(:panda).map(it => it.stars) == [1, 1, 1]
   player.boil(28)
   expect drawn(player, 2) == "1 1 1 1 2 2 3 4 5"
@@ -174,7 +174,8 @@ test "nothing stirs once the meal is over, though the tally has yet to come" {
     player.boil(20)
   }
 
-  expect (player.hint(), player.scoreboard()) == ("That was the last one!", ["0", "0", "96"])
+  expect (player.hint(), player.scoreboard())
+    == ("That was the last one!", Score { points: 0, left: 0, burst: 96 })
   player.tab.press("s")
   expect not is_swirling(player) and player.tab.is_disabled("Stir")
 }

@@ -3,7 +3,7 @@ import ./bowls { Bowls }
 import ./combinations { Morsel, plain }
 import ./dumpling { Heat }
 import ./orders { pot_with }
-import ./player { lower_left, opening_clusters, pot_with_six_last, sit_down }
+import ./player { Score, lower_left, opening_clusters, pot_with_six_last, sit_down }
 
 with test_tabs
 
@@ -49,7 +49,7 @@ test "a meal ends with its tally, and a better score replaces the record for its
   expect tab.bounding_box(css("table")).width < tab.bounding_box(css("dialog")).width - 24.0
 
   tab.click("Cook another")
-  expect player.scoreboard() == ["0", "96", "0"]
+  expect player.scoreboard() == Score { points: 0, left: 96, burst: 0 }
   tab.reload()
   expect tab.texts(css("#simmer .best")) == ["Best 2,312"]
   expect tab.texts(css("#boil .best")) == []
@@ -61,7 +61,7 @@ test "a first record is kept, though the player leaves before the tally comes" {
   var player = sit_down(layout: :portrait, heat: :furious)
   player.play_until_left(0)
   expect player.hint() == "That was the last one!"
-  expect player.scoreboard() == ["428", "0", "0"]
+  expect player.scoreboard() == Score { points: 428, left: 0, burst: 0 }
   player.tab.reload()
   expect player.tab.texts(css("#furious .best")) == ["Best 428"]
 }
@@ -72,7 +72,7 @@ test "a meal that's reloaded or given up before it's over has no tally, and sets
   tab = player.tab
   player.boil(80)
   player.serve_clusters(:panda, opening_clusters)
-  expect player.scoreboard() == ["30", "88", "0"]
+  expect player.scoreboard() == Score { points: 30, left: 88, burst: 0 }
   if each(true, false) {
     tab.reload()
   } else {
@@ -83,7 +83,7 @@ test "a meal that's reloaded or given up before it's over has no tally, and sets
   expect not tab.is_visible(css("dialog"))
   expect tab.stored(:local, "records") is none
   tab.click("Start cooking")
-  expect player.scoreboard() == ["0", "96", "0"]
+  expect player.scoreboard() == Score { points: 0, left: 96, burst: 0 }
 }
 
 test "the tally waits for the last bowl to be eaten, and the record doesn't" {
@@ -133,7 +133,7 @@ test "Space that's still held when the meal ends doesn't dismiss the tally" {
   tab.key_up("space")
   expect tab.texts(css("dialog .major")) == ["Points 428", "Burst skins 0"]
   tab.press("space")
-  expect player.scoreboard() == ["0", "96", "0"]
+  expect player.scoreboard() == Score { points: 0, left: 96, burst: 0 }
 }
 
 test "each rank begins at its own score" {

@@ -1,6 +1,6 @@
 import test_tabs { becomes_true, css, wait }
 import ./bowls { Guest }
-import ./player { Player, middle, pick_up_phone, sit_down }
+import ./player { Player, Score, middle, pick_up_phone, sit_down }
 import ./words
 
 with test_tabs
@@ -12,7 +12,7 @@ test "a second finger pauses and resumes, and the first then scoops" {
   player.tap("Pause", finger: 2)
   expect player.tab.is_visible("The lid is on")
   wait(20s)
-  expect player.scoreboard() == ["0", "96", "0"]
+  expect player.scoreboard() == Score { points: 0, left: 96, burst: 0 }
   expect player.tab.texts(css(".clock")) == ["26s", "26s", "26s"]
   player.tap("Keep cooking", finger: 2)
   expect (player.hint(), player.glowing()) == ("Let go to scoop 3, 6, 6", [3, 6, 6])
@@ -31,7 +31,7 @@ test "a second finger mutes, unmutes and opens the help, and a lone one mutes ju
   player.tab.finger_up()
   player.tap("Got it")
   expect player.hint() == "Move the ladle over some dumplings"
-  expect player.scoreboard() == ["0", "96", "0"]
+  expect player.scoreboard() == Score { points: 0, left: 96, burst: 0 }
   player.tap("Mute")
   wait(1s)
   expect player.tab.is_visible("Unmute")
@@ -188,5 +188,5 @@ test "the tally's buttons answer a second finger just once, even the data table'
 
   player.tap("Cook another", finger: 2)
   tab.finger_up()
-  expect player.scoreboard() == ["0", "96", "0"]
+  expect player.scoreboard() == Score { points: 0, left: 96, burst: 0 }
 }
