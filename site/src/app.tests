@@ -30,6 +30,19 @@ test "the number in the address chooses the dumplings, whatever its sign or size
   expect player.hint() == "Choose a bowl for {words.numbers(player.twin.ladle)}"
 }
 
+test "a word in the address chooses the dumplings and the orders" {
+  set_time_limit(3m)
+  tab = open_tab("/?pot=gyoza")
+  tab.resize(900, 600)
+  tab.set_frame_rate(20)
+  tab.click(css("#boil"))
+  tab.click("Start cooking")
+  wait(4s)
+  tab.key_down("space")
+  expect tab.texts(css(".hint")) == ["Let go to scoop 4, 5, 6"]
+  expect tab.texts(css(".slip")) == ["5 5 5 26s", "3 4 5 26s", "1 4 5 26s"]
+}
+
 test "a number that's very long, or isn't whole, also gives the same dumplings each time" {
   set_time_limit(3m)
   tab = open_tab("/?pot={each("99999999999999999999", "3.14")}")

@@ -32,6 +32,22 @@ test "leaving the tab pauses the meal, and keeps a scoop that was half made" {
   expect player.scoreboard() == Score { points: 0, left: 93, burst: 0 }
 }
 
+test "leaving the window with the help open puts no lid on behind it" {
+  set_time_limit(3m)
+  var player = sit_down()
+  tab = player.tab
+  player.boil(80)
+  tab.click("How to play")
+  tab.hide()
+  wait(10s)
+  tab.show()
+  expect tab.texts(css("dialog h2")) == ["How to play"]
+  tab.click("Got it")
+  expect not tab.is_visible(role(:dialog))
+  expect player.hint() == "Move the ladle over some dumplings"
+  expect tab.texts(css(".clock")) == ["26s", "26s", "26s"]
+}
+
 test "a meal that's given up leaves nothing in the next one" {
   set_time_limit(3m)
   var player = sit_down(layout: :portrait)

@@ -2,7 +2,7 @@ import test_tabs { css, wait }
 import ./currents { pot_radius }
 import ./layout { Layout }
 import ./paint/tableware
-import ./player { Player, Score, lower_left, lower_right, middle, sit_down }
+import ./player { Player, Score, lower_left, lower_right, middle, opening_clusters, sit_down }
 import ./vector { Vector, xy }
 
 with test_tabs
@@ -62,6 +62,58 @@ test "a loaded ladle can be dragged to a bowl" {
   player.tab.pointer_up()
   expect outlooks(player) == ["0 of 6", "0 of 6", "3 of 6"]
   expect drawn_counts(player) == [0, 0, 3]
+}
+
+test "a loaded ladle is tipped neither under the lid nor by a drag that ends on the cloth" {
+  set_time_limit(3m)
+  var player = sit_down()
+  tab = player.tab
+  player.boil(80)
+  player.scoop_at(middle)
+  for key in ["escape", "2", "escape"] { tab.press(key) }
+  expect player.hint() == "Choose a bowl for 3, 6, 6"
+  expect outlooks(player) == ["Makes 3 of 6", "Makes 3 of 6", "Makes 3 of 6"]
+  before = tab.screen()
+  player.point_at(middle)
+  tab.pointer_down()
+  player.point_at(xy(420.0, 0.0))
+  tab.pointer_up()
+  expect tab.screen() == before
+}
+
+test "a loaded ladle keeps its dumplings when the stage turns upright" {
+  set_time_limit(3m)
+  var player = sit_down()
+  player.boil(80)
+  player.scoop_at(middle)
+  player.tab.resize(390, 800)
+  stage = player.tab.bounding_box(css("#play"))
+  expect stage.height > stage.width
+  expect (player.hint(), player.scoreboard().left) == ("Choose a bowl for 3, 6, 6", 93)
+  player.tip(:frog)
+  expect outlooks(player) == ["0 of 6", "0 of 6", "3 of 6"]
+}
+
+test "a receipt stays until a scoop that takes something" {
+  set_time_limit(3m)
+  var player = sit_down()
+  player.boil(80)
+  player.serve_clusters(:panda, opening_clusters)
+  receipt = "+30 / Three alike 24 / Total of 10 6"
+  expect player.receipts() == [receipt]
+  if each(true, false) {
+    player.boil(100)
+    expect player.receipts() == [receipt]
+  } else {
+    player.boil(10)
+    if each(true, false) {
+      player.scoop_at(middle)
+      expect (player.scoreboard().left, player.receipts()) == (88, [receipt])
+    } else {
+      player.scoop_at(xy(100.0, -160.0))
+      expect (player.hint(), player.receipts()) == ("Choose a bowl for 1, 6", [])
+    }
+  }
 }
 
 test "one thumb tips the ladle while the other is already on the next cluster" {

@@ -1,16 +1,16 @@
 import test_tabs
 import ./player { opening_clusters, sit_down }
 
-type Ear {}
+pub data Ear {}
 
-Ear is Speaker {
+pub Ear is Speaker {
   fn start(self, _tone: Tone) {}
 }
 
 with test_tabs, Speaker = Ear {}
 
 // The pitch at which each tone began.
-fn heard() -> List<F64> { Speaker.start.calls.map(call => call.args.tone.from) }
+pub fn heard() -> List<F64> { Speaker.start.calls.map(call => call.args.tone.from) }
 
 test "a scoop, a tip, a full bowl, a stir, a split and a burst each sound, unless Mute was pressed" {
   set_time_limit(5m)
