@@ -1,8 +1,7 @@
 // The hand that holds the ladle, whether it's a mouse, a finger or the keyboard.
 import browser
+import ./aim
 import ./bowls { Guest }
-import ./currents { pot_radius }
-import ./dumpling { Step }
 import ./game
 import ./vector { Vector, xy }
 
@@ -17,33 +16,14 @@ var is_in_doubt = false
 // A grip that's in doubt still scoops if it's released, but keeps nothing else from the ladle.
 live is_free = @grip == :loose or @is_in_doubt
 
-// This is measured from the middle of the pot.
-var pointing_at: Vector? = none
-
-// The pointer that last moved it.
-var last_pointer: Int? = none
-
 // The fingers that have been on the cloth while the ladle was free. They keep it from nobody, but
 // each can drag its load to a bowl.
 var on_cloth = Set<Int>()
 
-// How fast the arrow keys are moving it, in units a millisecond.
-var key_speed = 0.0
-
 // The guest whose bowl was last pointed at.
 pub var offered_to = Guest.fox
 
-// Where the ladle is drawn on the stage.
-pub var ladle_at = game.layout.ladle_rest(:fox)
-
-// Where the ladle is held over the pot, or none if it's at rest.
-pub live aim = if game.phase == :playing and game.meal.ladle.is_empty() {
-  over_pot(@pointing_at)
-} else {
-  none
-}
-
-pub live is_dipped = @grip != :loose and @aim is not none
+pub live is_dipped = @grip != :loose and aim.point is not none
 
 // A press outlasts a pause, but not its meal.
 task let_go {
@@ -79,10 +59,6 @@ fn settle(holder: Grip, is_still_held: Bool) {
   }
 }
 
-fn over_pot(point: Vector?) -> Vector? {
-  if (try point).length() <= pot_radius + 60.0 { point } else { none }
-}
-
 fn on_stage(event: PointerEvent) -> Vector {
   xy(event.x, event.y) * (game.layout.width / event.width)
 }
@@ -100,15 +76,14 @@ pub fn move(event: PointerEvent) {
   if game.layout.guest_at(on_stage(event)) is some(guest) { offer_to(guest) }
 
   // A finger can't hover. In the pot it has hold of the ladle, whenever it landed.
-  if event.touch and over_pot(point) is not none {
+  if event.touch and aim.is_over_pot(point) {
     take_hold(:pointer(event.id))
   } else if event.touch and not is_holder {
     @on_cloth.add(event.id)
     return
   }
 
-  @pointing_at = point
-  @last_pointer = event.id
+  aim.follow(event.id, point)
 }
 
 // An empty ladle scoops, and a loaded one is tipped if it has been dragged to a bowl.
@@ -131,13 +106,13 @@ pub fn cancel(event: PointerEvent) {
 
 // A finger leaves as soon as it's lifted.
 pub fn leave(event: PointerEvent) {
-  if @grip == :loose and @last_pointer == event.id { @pointing_at = none }
+  if @grip == :loose { aim.withdraw(event.id) }
 }
 
 pub fn press_key() {
   if not @is_free { return }
   take_hold(:space_bar)
-  @pointing_at = over_pot(@pointing_at) else Vector {}
+  aim.bring_over_pot()
 }
 
 pub fn release_key() {
@@ -146,37 +121,9 @@ pub fn release_key() {
   game.scoop()
 }
 
-// It gathers speed, so that a tap is a nudge and a long press crosses the pot.
-pub fn steer(heading: Vector, step: Step) {
-  if heading.length() == 0.0 {
-    @key_speed = 0.0
-    return
-  }
-
-  @key_speed = (@key_speed + 0.002 * F64(step)).clamp(0.2, 0.65)
-  from = over_pot(@pointing_at) else Vector {}
-  @pointing_at = (from + heading * (@key_speed * F64(step))).at_most(pot_radius)
-}
-
 pub fn offer_to(guest: Guest) { @offered_to = guest }
 
 pub fn tip(guest: Guest) {
   offer_to(guest)
   game.tip(guest)
-}
-
-// The ladle makes room for the receipts.
-fn resting_beside() -> Guest {
-  if game.receipts.is_empty() { return @offered_to }
-  choices = [Guest.frog, :panda, :fox]
-  choices.first_where(guest => game.receipts.all(it => it.serving.guest != guest)) else @offered_to
-}
-
-// Over the pot the ladle never lags, since it has to agree with the highlight.
-pub fn advance(step: Step) {
-  @ladle_at = match @aim {
-    some(point) => game.layout.pot() + point
-    none =>
-      @ladle_at.toward(game.layout.ladle_rest(resting_beside()), 1.0 - (F64(step) / -60.0).exp())
-  }
 }

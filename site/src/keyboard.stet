@@ -1,7 +1,9 @@
 // Playing without a pointer.
 import browser
 import widgets/shortcuts { Command }
+import ./aim
 import ./bowls { Guest }
+import ./dumpling { Step }
 import ./game
 import ./hand
 import ./vector { Vector, xy }
@@ -18,6 +20,9 @@ pub const commands: List<Command<Action>> = [
 
 var listener = shortcuts.Listener()
 var held_arrows = Map<Text, Vector>()
+
+// How fast the arrows are moving the ladle, in units a millisecond.
+var speed = 0.0
 
 table direction(key: Str) -> Vector? {
   "ArrowLeft"  => xy(-1.0, 0.0)
@@ -40,10 +45,22 @@ task listen {
   window.on_keyup(event => release(event), capture: true)
 }
 
-pub fn heading() -> Vector {
+fn arrows_heading() -> Vector {
   var sum = Vector {}
   for _, arrow in @held_arrows { sum += arrow }
   sum.at_most(1.0)
+}
+
+// It gathers speed, so that a tap is a nudge and a long press crosses the pot.
+pub fn steer(step: Step) {
+  heading = arrows_heading()
+  if heading.length() == 0.0 {
+    @speed = 0.0
+    return
+  }
+
+  @speed = (@speed + 0.002 * F64(step)).clamp(0.2, 0.65)
+  aim.nudge(heading * (@speed * F64(step)))
 }
 
 fn press(event: KeyboardEvent) {

@@ -1,6 +1,8 @@
 // The canvas, and the loop that runs the game.
 import browser
+import ./aim
 import ./bowls { Guest }
+import ./drawn_ladle
 import ./dumpling { longest_step }
 import ./game
 import ./hand
@@ -63,9 +65,9 @@ fn run(canvas: HTMLCanvasElement) {
     now = (await Window.next_frame()).round()
     step = (now - last_frame).to_int_clamped(0, longest_step)
     last_frame = now
-    hand.steer(keyboard.heading(), step)
-    hand.advance(step)
-    game.advance(step, hand.aim)
+    keyboard.steer(step)
+    drawn_ladle.advance(step)
+    game.advance(step, aim.point)
     match_screen(canvas)
     current_scene().paint(pen, game.meal)
   }
@@ -78,7 +80,7 @@ fn current_scene() -> Scene {
     layout: game.layout,
     time: if is_calm { 1.0 } else { game.time },
     is_table_laid: @is_table_laid,
-    ladle_at: hand.ladle_at,
+    ladle_at: drawn_ladle.position,
     is_dipped: hand.is_dipped,
     offered_to: hand.offered_to,
     effects: game.playing_out.showing,
