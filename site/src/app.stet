@@ -21,7 +21,7 @@ claim never uses Meal.stir except [stage.run]
 claim never uses Meal.stir except [game.stir_if_due]
 
 // Only letting go of the ladle scoops. The page tests check which events let go of it.
-claim never uses Meal.scoop except [hand.release, hand.release_key]
+claim never uses Meal.scoop except [hand.release, hand.release_space]
 
 // No sound starts while the sound is off. package.stet leaves no other way to make one.
 claim before Speaker.start(_) { sound.is_on }

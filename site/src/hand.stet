@@ -1,29 +1,17 @@
-// The hand that holds the ladle, whether it's a mouse, a finger or the keyboard.
+// The hand that holds the ladle. The mouse, a finger and Space each have a section of their own.
 import browser
 import ./aim
 import ./bowls { Guest }
 import ./game
+import ./grip { Grip }
 import ./vector { Vector, xy }
-
-// What's pressing the ladle into the broth. Only the same thing can release it.
-type Grip = loose | pointer(id: Int) | space_bar
 
 var grip = Grip.loose
 
-// The player has left the window since the press, and may have let go where the page can't hear.
-var is_in_doubt = false
-
-// A grip that's in doubt still scoops if it's released, but keeps nothing else from the ladle.
-live is_free = @grip == :loose or @is_in_doubt
-
-// The fingers that have been on the cloth while the ladle was free. They keep it from nobody, but
-// each can drag its load to a bowl.
-var on_cloth = Set<Int>()
+pub live is_dipped = @grip != :loose and aim.point is not none
 
 // The guest whose bowl was last pointed at.
 pub var offered_to = Guest.fox
-
-pub live is_dipped = @grip != :loose and aim.point is not none
 
 // A press outlasts a pause, but not its meal.
 task let_go {
@@ -32,94 +20,107 @@ task let_go {
   @grip = :loose
 }
 
-fn take_hold(holder: Grip) {
-  @grip = holder
-  @is_in_doubt = false
-}
-
-pub fn doubt_grip() { @is_in_doubt = true }
-
-// What the holder does next shows whether it was let go. That may be in a dialog, so this listens
-// at the window.
-task watch_holder {
-  window.on_keydown(
-    event => if event.key == " " { settle(:space_bar, event.repeat) },
-    capture: true,
-  )
-  window.on_pointerdown(event => settle(:pointer(event.pointer_id), false), capture: true)
-  window.on_pointermove(
-    event => if event.buttons == 0 { settle(:pointer(event.pointer_id), false) },
-    capture: true,
-  )
-}
-
-fn settle(holder: Grip, is_still_held: Bool) {
-  if @is_in_doubt and @grip == holder {
-    take_hold(if is_still_held { holder } else { :loose })
-  }
-}
-
-fn on_stage(event: PointerEvent) -> Vector {
-  xy(event.x, event.y) * (game.layout.width / event.width)
-}
+// A pointer's events come here first. A firm grip shuts out every other press and move.
 
 pub fn press(event: PointerEvent) {
-  if event.button != 0 or not @is_free { return }
-  if not event.touch { take_hold(:pointer(event.id)) }
-  move(event)
+  if event.button != 0 or not @grip.is_free() { return }
+  if event.touch { move_finger(event) } else { press_mouse(event) }
 }
 
 pub fn move(event: PointerEvent) {
-  is_holder = @grip == :pointer(event.id)
-  if not @is_free and not is_holder { return }
-  point = on_stage(event) - game.layout.pot()
-  if game.layout.guest_at(on_stage(event)) is some(guest) { offer_to(guest) }
-
-  // A finger can't hover. In the pot it has hold of the ladle, whenever it landed.
-  if event.touch and aim.is_over_pot(point) {
-    take_hold(:pointer(event.id))
-  } else if event.touch and not is_holder {
-    @on_cloth.add(event.id)
-    return
-  }
-
-  aim.follow(event.id, point)
+  if not @grip.can_be_moved_by(:pointer(event.id)) { return }
+  if event.touch { move_finger(event) } else { move_mouse(event) }
 }
 
-// An empty ladle scoops, and a loaded one is tipped if it has been dragged to a bowl.
 pub fn release(event: PointerEvent) {
-  is_holder = @grip == :pointer(event.id)
-  can_tip = is_holder or @on_cloth.has(event.id)
-  cancel(event)
-  if game.meal.ladle.is_empty() {
-    if is_holder { game.scoop() }
-  } else if can_tip and game.layout.guest_at(on_stage(event)) is some(guest) {
-    tip(guest)
-  }
+  if event.touch { lift_finger(event) } else { release_mouse(event) }
 }
 
-// Ends a press with nothing scooped, as when the browser takes the gesture away.
+// The browser has taken the gesture away, so nothing is scooped or tipped.
 pub fn cancel(event: PointerEvent) {
-  if @grip == :pointer(event.id) { @grip = :loose }
+  _ = @grip.let_go(:pointer(event.id))
   _ = @on_cloth.swap_remove(event.id)
 }
 
-// A finger leaves as soon as it's lifted.
+// The pointer has left the canvas, as a finger does as soon as it's lifted.
 pub fn leave(event: PointerEvent) {
   if @grip == :loose { aim.withdraw(event.id) }
 }
 
-pub fn press_key() {
-  if not @is_free { return }
-  take_hold(:space_bar)
+// The mouse, or a pen, aims by hovering. It takes hold wherever on the stage it's pressed.
+
+fn press_mouse(event: PointerEvent) {
+  @grip = :firm(:pointer(event.id))
+  move_mouse(event)
+}
+
+fn move_mouse(event: PointerEvent) {
+  offer_beneath(event)
+  aim.follow(event.id, from_pot(event))
+}
+
+fn release_mouse(event: PointerEvent) {
+  if @grip.let_go(:pointer(event.id)) { scoop_or_tip(event) }
+}
+
+// A finger can't hover. It takes hold by being in the pot, whether it landed there or slid in.
+// Until then it's on the cloth, where it aims nothing and keeps the ladle from nobody, but can drag
+// a loaded ladle to a bowl.
+
+// The fingers that have been on the cloth while the ladle was free.
+var on_cloth = Set<Int>()
+
+fn move_finger(event: PointerEvent) {
+  offer_beneath(event)
+  if aim.is_over_pot(from_pot(event)) { @grip = :firm(:pointer(event.id)) }
+  if @grip.is_held_by(:pointer(event.id)) {
+    aim.follow(event.id, from_pot(event))
+  } else {
+    @on_cloth.add(event.id)
+  }
+}
+
+fn lift_finger(event: PointerEvent) {
+  was_on_cloth = @on_cloth.swap_remove(event.id)
+  if @grip.let_go(:pointer(event.id)) {
+    scoop_or_tip(event)
+  } else if was_on_cloth and not game.meal.ladle.is_empty() {
+    tip_beneath(event)
+  }
+}
+
+// Space takes hold where the ladle is, and only ever scoops. keyboard.stet steers and tips.
+
+pub fn press_space() {
+  if not @grip.is_free() { return }
+  @grip = :firm(:space_bar)
   aim.bring_over_pot()
 }
 
-pub fn release_key() {
-  if @grip != :space_bar { return }
-  @grip = :loose
-  game.scoop()
+pub fn release_space() {
+  if @grip.let_go(:space_bar) { game.scoop() }
 }
+
+// Once the player has left the window, what the holder does next shows whether it was let go.
+
+pub fn doubt_grip() { @grip.doubt() }
+
+// That may be in a dialog, so this listens at the window.
+task watch_holder {
+  window.on_keydown(event => if event.key == " " { watch_space(event) }, capture: true)
+  window.on_pointerdown(event => @grip.confirm_released(:pointer(event.pointer_id)), capture: true)
+  window.on_pointermove(
+    event => if event.buttons == 0 { @grip.confirm_released(:pointer(event.pointer_id)) },
+    capture: true,
+  )
+}
+
+// A key that repeats is still down, and one that's pressed afresh must have come up.
+fn watch_space(event: KeyboardEvent) {
+  if event.repeat { @grip.confirm_held(:space_bar) } else { @grip.confirm_released(:space_bar) }
+}
+
+// The rest is what any holder can do with the ladle.
 
 pub fn offer_to(guest: Guest) { @offered_to = guest }
 
@@ -127,3 +128,21 @@ pub fn tip(guest: Guest) {
   offer_to(guest)
   game.tip(guest)
 }
+
+fn scoop_or_tip(event: PointerEvent) {
+  if game.meal.ladle.is_empty() { game.scoop() } else { tip_beneath(event) }
+}
+
+fn offer_beneath(event: PointerEvent) {
+  if game.layout.guest_at(on_stage(event)) is some(guest) { offer_to(guest) }
+}
+
+fn tip_beneath(event: PointerEvent) {
+  if game.layout.guest_at(on_stage(event)) is some(guest) { tip(guest) }
+}
+
+fn on_stage(event: PointerEvent) -> Vector {
+  xy(event.x, event.y) * (game.layout.width / event.width)
+}
+
+fn from_pot(event: PointerEvent) -> Vector { on_stage(event) - game.layout.pot() }

@@ -70,7 +70,7 @@ fn press(event: KeyboardEvent) {
     @held_arrows[event.key] = arrow
   } else if event.key == " " {
     event.prevent_default()
-    if not event.repeat { hand.press_key() }
+    if not event.repeat { hand.press_space() }
   } else if not event.repeat and command_for(event) is some(command) {
     // Otherwise Escape would go on to close the dialog that it opens.
     event.prevent_default()
@@ -98,5 +98,5 @@ fn release(event: KeyboardEvent) {
 
   // Otherwise Space would also press whichever bowl was last clicked.
   if game.phase == :playing { event.prevent_default() }
-  hand.release_key()
+  hand.release_space()
 }
