@@ -10,11 +10,12 @@ import ./speaker { Speaker, WebAudio }
 import ./stage { Stage }
 import ./tally { Tally }
 import ./taps
+import ./welcome_pot
 import ./words
 
 // Only the frame loop cooks the meal or marks its dumplings, and it paints each step that it takes.
 // So no handler can change what glows. The welcome card's pot is cooked ahead, and is never played.
-claim never uses Meal.advance except [stage.run, game.display_meal]
+claim never uses Meal.advance except [stage.run, welcome_pot.well_under_way]
 
 // A stir takes marks away, so it's left to the frame loop too.
 claim never uses Meal.stir except [stage.run]

@@ -11,26 +11,29 @@ import ./records
 import ./sound
 import ./speaker
 import ./vector { Vector }
+import ./welcome_pot
 
 pub type Phase = welcome | playing | paused | finished
 
 pub var phase = Phase.welcome
-pub var meal = display_meal()
 pub var layout = window_layout()
-pub var is_new_best = false
 
 // The seconds for which the pot has boiled, which the bubbles and the steam go by.
 pub var time = 0.0
 
+// These five belong to one meal, and `start` resets them all. Nothing cooks or shows them on the
+// welcome card, which has a pot of its own, so the first meal here is only a stand-in.
+pub var meal = Meal(0, :simmer)
 pub var playing_out = Effects()
+pub var is_new_best = false
 
 // The last bowl that each guest has begun to eat, if that was since the last scoop.
 pub var receipts = List<Feast>()
 
-pub live can_stir = @phase == :playing and not @meal.is_over()
-
 // A stir waits for the next frame, so that a release before then takes what's still seen to glow.
 var is_stir_due = false
+
+pub live can_stir = @phase == :playing and not @meal.is_over()
 
 // However the player leaves a meal that's over, its score has been kept.
 tested claim if @meal.is_over() { records.best(@meal.heat) >= @meal.bowls.points() }
@@ -47,13 +50,6 @@ task follow_window {
   }
 }
 
-// The pot that boils beside the welcome card is already well under way.
-fn display_meal() -> Meal {
-  var shown = Meal(1, :boil)
-  for _ in 0..260 { _ = shown.advance(50, none) }
-  shown
-}
-
 fn seed_for(name: Text) -> Int { name.to_int() else Int(fnv.hash_32(name.bytes)) }
 
 // An address such as ?pot=42 always gives the same dumplings.
@@ -62,12 +58,12 @@ pub fn start(heat: Heat) {
 
   seed = router.query("pot").map(seed_for) else Random.below(1_000_000_000)
   speaker.wake()
-  @meal = Meal(seed, heat)
   @phase = :playing
-  @is_new_best = false
-  @is_stir_due = false
+  @meal = Meal(seed, heat)
   @playing_out = Effects()
+  @is_new_best = false
   @receipts.clear()
+  @is_stir_due = false
 }
 
 pub fn pause() {
@@ -79,9 +75,8 @@ pub fn resume() {
 }
 
 pub fn leave() {
-  @meal = display_meal()
   @phase = :welcome
-  @playing_out = Effects()
+  welcome_pot.reset()
 }
 
 fn animate(take happening: Happening) {
@@ -97,7 +92,7 @@ fn animate_bonus(before: Int) {
 // A bowl's fanfare and its receipt come when its turn does.
 fn begin_effects() {
   while @playing_out.begin_next() is some(happening) {
-    if @phase == :playing { sound.play(happening) }
+    sound.play(happening)
     if happening is :feast(feast) {
       @receipts.retain(earlier => earlier.serving.guest != feast.serving.guest)
       @receipts.push(feast)
@@ -107,9 +102,12 @@ fn begin_effects() {
 
 pub fn advance(step: Step, aim: Vector?) {
   if @phase == :paused { return }
-  seconds = F64(step) / 1000.0
-  @time += seconds
-  @playing_out.age(seconds)
+  @time += F64(step) / 1000.0
+  if @phase == :welcome { welcome_pot.advance(step) } else { advance_meal(step, aim) }
+}
+
+fn advance_meal(step: Step, aim: Vector?) {
+  @playing_out.age(F64(step) / 1000.0)
   begin_effects()
   stir_if_due()
   bonus_before = @meal.bowls.orders.bonus
@@ -120,9 +118,9 @@ pub fn advance(step: Step, aim: Vector?) {
   costly = (bonus_before - @meal.bowls.orders.bonus) / burst_cost
   for burst in bursts[..costly] { animate(:penalty(burst.position)) }
   animate_bonus(bonus_before)
-  if @phase == :playing and step > 0 { announce_changes() }
+  if step > 0 { announce_changes() }
   keep_record()
-  if @meal.is_over() and @playing_out.is_empty() { finish() }
+  if @meal.is_over() and @playing_out.is_empty() { @phase = :finished }
 }
 
 fn stir_if_due() {
@@ -145,11 +143,6 @@ fn announce_changes() {
 // This doesn't wait for the tally, since the player may not.
 fn keep_record() {
   if @meal.is_over() and records.enter(@meal.heat, @meal.bowls.points()) { @is_new_best = true }
-}
-
-fn finish() {
-  if @phase == :welcome { @meal = Meal(1, :boil) }
-  if @phase == :playing { @phase = :finished }
 }
 
 pub fn stir() {

@@ -4,6 +4,7 @@ import ./aim
 import ./bowls { Guest }
 import ./drawn_ladle
 import ./dumpling { longest_step }
+import ./effects { Effects }
 import ./game
 import ./hand
 import ./keyboard
@@ -11,6 +12,7 @@ import ./paint/scene { Scene }
 import ./seats { Receipt, Seat }
 import ./stir { StirButton }
 import ./welcome { Welcome }
+import ./welcome_pot
 
 live is_table_laid = game.phase != :welcome
 
@@ -69,11 +71,15 @@ fn run(canvas: HTMLCanvasElement) {
     drawn_ladle.advance(step)
     game.advance(step, aim.point)
     match_screen(canvas)
-    current_scene().paint(pen, game.meal)
+    if @is_table_laid {
+      scene_with(game.playing_out).paint(pen, game.meal)
+    } else {
+      scene_with(welcome_pot.playing_out).paint(pen, welcome_pot.meal)
+    }
   }
 }
 
-fn current_scene() -> Scene {
+fn scene_with(playing_out: Effects) -> Scene {
   // Stopping the scene's clock stills the bubbles, the steam and the trembling.
   is_calm = Window.matches_media("(prefers-reduced-motion: reduce)")
   Scene {
@@ -83,7 +89,7 @@ fn current_scene() -> Scene {
     ladle_at: drawn_ladle.position,
     is_dipped: hand.is_dipped,
     offered_to: hand.offered_to,
-    effects: game.playing_out.showing,
+    effects: playing_out.showing,
   }
 }
 
