@@ -6,7 +6,7 @@ import ./dumpling { Heat, Step }
 import ./effects { Effects, Feast, Happening }
 import ./layout { Layout }
 import ./meal { Meal }
-import ./orders { burst_cost }
+import ./orders
 import ./records
 import ./sound
 import ./speaker
@@ -107,20 +107,17 @@ pub fn advance(step: Step, aim: Vector?) {
 }
 
 fn advance_meal(step: Step, aim: Vector?) {
+  age_effects(step)
+  stir_if_due()
+  cook(step, aim)
+  announce_changes(step)
+  keep_record()
+  finish_if_played_out()
+}
+
+fn age_effects(step: Step) {
   @playing_out.age(F64(step) / 1000.0)
   begin_effects()
-  stir_if_due()
-  bonus_before = @meal.bowls.orders.bonus
-  bursts = @meal.advance(step, aim)
-  for burst in bursts { animate(:burst(burst.position)) }
-
-  // A burst costs nothing if an earlier one in the frame took the bonus to its lowest.
-  costly = (bonus_before - @meal.bowls.orders.bonus) / burst_cost
-  for burst in bursts[..costly] { animate(:penalty(burst.position)) }
-  animate_bonus(bonus_before)
-  if step > 0 { announce_changes() }
-  keep_record()
-  if @meal.is_over() and @playing_out.is_empty() { @phase = :finished }
 }
 
 fn stir_if_due() {
@@ -134,7 +131,23 @@ fn stir_if_due() {
   @is_stir_due = false
 }
 
-fn announce_changes() {
+fn cook(step: Step, aim: Vector?) {
+  bonus_before = @meal.bowls.orders.bonus
+  bursts = @meal.advance(step, aim)
+  for burst in bursts { animate(:burst(burst.position)) }
+
+  // The penalties come after all the bursts, so that they're painted over them.
+  for earlier, burst in bursts {
+    if orders.is_lowered_by_burst(bonus_before, earlier) { animate(:penalty(burst.position)) }
+  }
+
+  animate_bonus(bonus_before)
+}
+
+// A dumpling's clock is at zero in the frame in which it changes stage. It stays there through a
+// frame in which no time passes, which would announce the same change again.
+fn announce_changes(step: Step) {
+  if step == 0 { return }
   for floater in @meal.pot.floaters {
     if floater.dumpling.time_in_stage == 0 { sound.announce(floater.dumpling) }
   }
@@ -143,6 +156,11 @@ fn announce_changes() {
 // This doesn't wait for the tally, since the player may not.
 fn keep_record() {
   if @meal.is_over() and records.enter(@meal.heat, @meal.bowls.points()) { @is_new_best = true }
+}
+
+// The tally waits for every effect, so the last bowl is eaten and the last burst fades.
+fn finish_if_played_out() {
+  if @meal.is_over() and @playing_out.is_empty() { @phase = :finished }
 }
 
 pub fn stir() {

@@ -132,3 +132,8 @@ pub fn Orders.miss(edit self, guest: Guest) {
 pub fn Orders.lower_bonus(edit self, bursts: Size) {
   @bonus = max(@bonus - burst_cost * bursts, lowest_bonus)
 }
+
+// Whether a burst lowers the bonus, or the earlier ones in its frame have taken it to its lowest.
+pub fn is_lowered_by_burst(bonus: Bonus, earlier_bursts: Size) -> Bool {
+  bonus - burst_cost * earlier_bursts > lowest_bonus
+}

@@ -77,3 +77,12 @@ test "a bowl fills an order if a dumpling can be taken out of it for each number
     expect Order { number: 0, faces }.is_filled_by(bowl) == (left.size == 3)
   }
 }
+
+test is_lowered_by_burst {
+  30, 0   => false
+  40, 0   => true
+  40, 1   => false
+  150, 11 => true
+  150, 12 => false
+  60, 5   => false
+}
