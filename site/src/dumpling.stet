@@ -15,9 +15,12 @@ pub table Heat | label: Str | time_under: Int | time_afloat: Int | time_split: I
   furious | "Furious" | 1000 | 2700 | 2000 | 20_000
 }
 
+// On its last rise, a dumpling's seam splits a third of the way through the usual time afloat.
+fn Heat.time_before_split(self) -> Int { @time_afloat / 3 }
+
 // A stir leaves an overcooked dumpling 2.5 seconds at most. That includes the step in which its
 // seam splits, and the one in which it bursts.
-const overcooked_time = 2500 - 2 * longest_step
+const overcooked_fuse = 2500 - 2 * longest_step
 
 pub type Stage = under | afloat | split | burst
 
@@ -29,21 +32,21 @@ pub type Dumpling {
   pub readonly stars: Stars = 1,
   pub readonly stage: Stage = :under,
   pub readonly time_in_stage: Int = 0,
-  // Once a stir has overcooked it, its seam holds for no longer than this.
-  short_fuse: Int? = none,
+  // A stir has caught it after its last dive.
+  is_overcooked: Bool = false,
+  // How long it has been both overcooked and split.
+  time_overcooked: Int = 0,
 }
   claim @stars <= @rolls.size
   // The help promises that one with fewer than three stars is safe to leave.
   claim @stage != :split or @stars >= 3
   claim @stage != :split or @stars == @rolls.size
   claim @time_in_stage >= 0
-  // Only one that has had its last dive is overcooked, and its seam still gives a full warning.
-  claim if @short_fuse is some(short) {
-    @stage != :under and @stars == @rolls.size and short >= 2000
-  }
-  claim if @short_fuse is some(short) and @is_up() {
-    short <= overcooked_time + if @stage == :split { @time_in_stage } else { 0 }
-  }
+  // Only one that has had its last dive is overcooked.
+  claim if @is_overcooked { @stage != :under and @stars == @rolls.size }
+  // That time is part of the time for which its seam has shown, so the seam gives a full warning.
+  claim if @is_overcooked and @stage == :split { 0 <= @time_overcooked <= @time_in_stage }
+  claim if not @is_overcooked or @stage == :afloat { @time_overcooked == 0 }
 
 pub fn Dumpling.new(take rolls: Rolls) -> Dumpling { Dumpling { rolls } }
 
@@ -61,9 +64,10 @@ pub fn Dumpling.morsel(self) -> Morsel {
 
 pub fn Dumpling.is_up(self) -> Bool { @stage is :afloat | :split }
 
-// The time from its split to its burst.
-pub fn Dumpling.fuse(self, heat: Heat) -> Int {
-  if @short_fuse is some(short) { min(short, heat.time_split) } else { heat.time_split }
+// The time until a split dumpling bursts. Overcooking can only shorten it.
+pub fn Dumpling.fuse_left(self, heat: Heat) -> Int {
+  usual = heat.time_split - @time_in_stage
+  if @is_overcooked { min(usual, overcooked_fuse - @time_overcooked) } else { usual }
 }
 
 // It has been at the surface with a split seam for two seconds, or will have after this step.
@@ -90,13 +94,14 @@ pub fn Dumpling.cook(edit self, step: Step, heat: Heat) {
   claim @rolls == old @rolls
 
   @time_in_stage += step
+  if @is_overcooked and @stage == :split { @time_overcooked += step }
   is_last_rise = @stars == @rolls.size
-  is_overdone = @short_fuse is not none or @time_in_stage >= heat.time_afloat / 3
   match @stage {
     :under if @time_in_stage >= heat.time_under => @stage = :afloat
-    :afloat if is_last_rise and is_overdone => @stage = :split
+    :afloat if @is_overcooked => @stage = :split
+    :afloat if is_last_rise and @time_in_stage >= heat.time_before_split() => @stage = :split
     :afloat if @time_in_stage >= heat.time_afloat => @dive()
-    :split if @time_in_stage >= @fuse(heat) => @stage = :burst
+    :split if @fuse_left(heat) <= 0 => @stage = :burst
     else => return
   }
 
@@ -117,10 +122,8 @@ pub spec fn Dumpling.follows_stirring(self, before: Dumpling) -> Bool {
     // It's just as an ordinary dive leaves it.
     identical(self, Dumpling { rolls: before.rolls, stars: before.stars + 1 })
   } else if before.stage is :afloat | :split {
-    @short_fuse is not none
-      and (before.short_fuse is none or @short_fuse == before.short_fuse)
-      and (@rolls, @stars, @stage, @time_in_stage)
-        == (before.rolls, before.stars, before.stage, before.time_in_stage)
+    // It's overcooked, and if it already was, it gains no time.
+    identical(self, Dumpling { ..before, is_overcooked: true })
   } else {
     identical(self, before)
   }
@@ -134,12 +137,8 @@ pub fn Dumpling.stir(edit self) {
   // It can't burst a dumpling, hide a seam, or move on the clock that times a seam's warning.
   claim @follows(old self, 0) and (@stage == :burst) == (old @stage == :burst)
 
-  if not @is_up() or @short_fuse is not none { return }
-  if @stars < @rolls.size {
-    @dive()
-  } else {
-    @short_fuse = overcooked_time + if @stage == :split { @time_in_stage } else { 0 }
-  }
+  if not @is_up() { return }
+  if @stars < @rolls.size { @dive() } else { @is_overcooked = true }
 }
 
 pub data Frame { is_stirred: Bool, step: Step }
@@ -170,12 +169,12 @@ pub fn stirred_and_unstirred(last: Dumpling, heat: Heat, frames: [Frame]) -> (St
 // copy.
 spec fn Dumpling.is_ahead_of(self, unstirred: Dumpling, time: Int) -> Bool {
   if @stage == :burst { return true }
-  short = @short_fuse else return false
-  unstirred.stars == unstirred.rolls.size
-    and (unstirred.short_fuse is none or unstirred.short_fuse == @short_fuse)
+  @is_overcooked
+    and unstirred.stars == unstirred.rolls.size
+    and unstirred.time_overcooked <= @time_overcooked
     and match @stage {
       :afloat => time == 0 and unstirred.stage == :afloat
-      else => time + max(short - @time_in_stage, 0) <= overcooked_time + longest_step
+      else => time + max(overcooked_fuse - @time_overcooked, 0) <= overcooked_fuse + longest_step
         and (unstirred.stage == :afloat
           or (unstirred.stage == :split and unstirred.time_in_stage <= @time_in_stage))
     }

@@ -13,6 +13,10 @@ pub const meal_size = 96
 const sparse_pot = 12
 const crowded_pot = 20
 
+// How many the cook drops in during one dumpling's usual time afloat.
+const hurried_drops = 30
+const steady_drops = 4
+
 pub type Meal {
   pub readonly heat: Heat,
   tray: List<Dumpling>,
@@ -134,7 +138,8 @@ fn Meal.run_clock(edit self, guest: Guest, step: Step) {
 
 fn Meal.top_up(edit self, step: Step) {
   @time_since_drop += step
-  gap = if @pot.floaters.size < sparse_pot { @heat.time_afloat / 30 } else { @heat.time_afloat / 4 }
+  drops = if @pot.floaters.size < sparse_pot { hurried_drops } else { steady_drops }
+  gap = @heat.time_afloat / drops
   if @time_since_drop < gap or @pot.floaters.size >= crowded_pot { return }
   dumpling = @tray.pop() else return
   @pot.add(dumpling)

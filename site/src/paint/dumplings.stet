@@ -117,7 +117,7 @@ pub fn paint_floater(pen: Pen, floater: Floater, heat: Heat, time: F64) {
       paint_afloat(pen, dumpling.morsel(), age, left, rock)
     }
     :split => {
-      paint_fuse(pen, F64(dumpling.fuse(heat) - dumpling.time_in_stage) / F64(heat.time_split))
+      paint_fuse(pen, F64(dumpling.fuse_left(heat)) / F64(heat.time_split))
       place(
         pen,
         origin,
