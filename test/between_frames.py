@@ -21,7 +21,7 @@ def check(tab, address):
     dip_and_stir(tab, address)
     tab.key(" ", "Up")
     tab.expect_hint(SCOOPED)
-    tab.mouse(tab.point("#fox"), "Moved", "Pressed", "Released")
+    tab.click("#fox")
     tab.mouse(tab.point("#play", across=510 / 1280, down=470 / 720), "Moved")
     tab.expect_hint(BARE)
 

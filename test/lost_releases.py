@@ -34,7 +34,7 @@ def check(tab, address):
 
     # The same mouse ends the pause.
     lose_release(tab, address, "mouse")
-    tab.mouse(tab.point("dialog .primary"), "Moved", "Pressed", "Released")
+    tab.click("dialog .primary")
     tab.expect_hint(IDLE)
     tab.key(" ", "Down", "Up")
     tab.expect_hint(SCOOPED)
@@ -51,7 +51,7 @@ def check(tab, address):
 
     # Space is pressed afresh once the lid is off.
     lose_release(tab, address, "space")
-    tab.mouse(tab.point("dialog .primary"), "Moved", "Pressed", "Released")
+    tab.click("dialog .primary")
     tab.expect("!document.querySelector('dialog')", True)
     tab.key(" ", "Down", "Up")
     tab.expect_hint(SCOOPED)
