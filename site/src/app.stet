@@ -19,6 +19,9 @@ claim never uses Meal.advance except [stage.run, welcome_pot.well_under_way]
 
 // A stir takes marks away, so it's left to the frame loop too.
 claim never uses Meal.stir except [stage.run]
+
+// Even within the frame loop, every stir goes through stir_if_due. So its claim, that the pot is
+// stirred only in play, covers them all.
 claim never uses Meal.stir except [game.stir_if_due]
 
 // Only letting go of the ladle scoops. The page tests check which events let go of it.

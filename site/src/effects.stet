@@ -1,4 +1,5 @@
-// Things that have just happened, and are still being animated. They don't affect the game.
+// Things that have just happened, and are still being animated. They change no dumpling or score,
+// but the tally waits until they have all played out.
 import ./bowls { Guest, Serving }
 import ./vector { Vector }
 

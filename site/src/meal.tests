@@ -238,7 +238,7 @@ test "a meal that's left alone misses 12 orders, and no more once it's over" {
   expect meal.bowls.orders.bonus == 30
 }
 
-// The orders and the bonus, from the ticket's words. It's told only what was poured and what burst.
+// A model of "Orders and the bonus" in README.md. It's told only what was poured and what burst.
 data Model {
   series: List<List<Faces>>,
   placed: [Int; 3] = [0; 3],

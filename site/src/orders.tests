@@ -17,7 +17,7 @@ pub fn pot_with(guest: Guest, wanted: [Faces]) -> Int {
   seed
 }
 
-// Every set of three numbers that the guest may order, from the ticket's words.
+// Every set of three numbers that the guest may order, by README.md's rule and not by the menu.
 fn allowed(guest: Guest) -> List<Faces> {
   var found = List<Faces>()
   for low in 1..=6 {

@@ -2,8 +2,9 @@
 import icons { Icon }
 import ./game
 
-// It stirs as it goes down, since a finger makes no click while another holds the ladle. So the
-// only click that counts is one that no pointer made, such as a key's.
+// It stirs as a pointer goes down, so the click that follows mustn't stir again. The only click
+// that counts is one that no pointer made, such as a key's, whose click_count is 0. This relies on
+// taps.stet, which gives `detail: 1` to each click that it makes for a finger.
 pub view StirButton() {
   <button
     class="plain stir"

@@ -65,7 +65,8 @@ fn lift(event: TouchEvent) {
   }
 }
 
-// Its count of 1 says that a pointer made it, which Stir goes by.
+// `detail` is the click_count. A count of 1 tells stir.stet that a pointer made it, and has
+// stirred.
 action click(button: HTMLButtonElement) {
   queue if running
 
