@@ -11,6 +11,13 @@
   --ink: #43280f;
   --gold: #ffd15c;
   --cloth: #12333a;
+  --warning-red: #b3141f;
+  --green: #14803c;
+  /* The canvas has both mints too. The first is for rgb(), so that it can be made see-through. */
+  --mint-rgb: 95 242 208;
+  --pale-mint: #9dffe7;
+  /* This is a border-radius. */
+  --dumpling-shape: 55% 55% 40% 40% / 70% 70% 40% 40%;
 }
 
 main {
@@ -38,7 +45,7 @@ main {
 
 h2 { font-family: var(--font-heading) }
 
-/* These match the sizes in layout.stet. */
+/* layout.stet chooses one of these classes, and has the same sizes. Other sheets go by them too. */
 .landscape { --stage-width: 1280; --stage-height: 720 }
 .panorama { --stage-width: 1920; --stage-height: 720 }
 .portrait { --stage-width: 720; --stage-height: 1292 }

@@ -16,8 +16,8 @@ dd { min-width: 2ch; margin: 0; font-size: 1.5rem; font-weight: 700; font-varian
 .points dd { color: var(--gold) }
 
 .bonus { position: relative; margin-inline: -0.25rem; padding-inline: 0.5rem; border-radius: 0.6rem; background: #fff2 }
-.bonus.risen { background: #14803c }
-.bonus.fallen { background: #b3141f }
+.bonus.risen { background: var(--green) }
+.bonus.fallen { background: var(--warning-red) }
 .bonus:is(.risen, .fallen) dt { color: #fff }
 
 .bonus .change {

@@ -6,7 +6,7 @@
   height: 26px;
   margin-bottom: 4px;
   border: 1px solid #b98b5b;
-  border-radius: 55% 55% 40% 40% / 70% 70% 40% 40%;
+  border-radius: var(--dumpling-shape);
   background: #fff;
   line-height: 22px;
   text-align: center;

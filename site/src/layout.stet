@@ -9,8 +9,8 @@ pub table Layout | width: F64 | height: F64 | seat_width: F64 | seat_height: F64
   portrait       | 720.0      | 1292.0      | 230.0           | 430.0            | 0.72
 }
 
-// This agrees with the stylesheets' `orientation`, by which a square is a portrait. A panorama is
-// for a phone on its side, where words need all the width that the pot leaves.
+// A square window is a portrait. A panorama is for a phone on its side, where words need all the
+// width that the pot leaves.
 pub fn Layout.for_window(width: Int, height: Int) -> Layout {
   if height < 520 and 4 * width >= 7 * height { return :panorama }
   if width > height { :landscape } else { :portrait }

@@ -16,10 +16,12 @@
 
 .offered {
   cursor: pointer;
-  box-shadow: 0 0 0 2px #5ff2d0aa;
+  box-shadow: 0 0 0 2px rgb(var(--mint-rgb) / 0.667);
 }
 
-.offered:hover { box-shadow: 0 0 0 4px #5ff2d0, 0 0 24px #5ff2d088 }
+.offered:hover {
+  box-shadow: 0 0 0 4px rgb(var(--mint-rgb)), 0 0 24px rgb(var(--mint-rgb) / 0.533);
+}
 
 /* Each layout's sizes are in ems of its placemat's font, so they keep step with the canvas. */
 .caption {
@@ -47,7 +49,7 @@
 
 kbd { position: absolute; top: 0.6em; right: 0.6em; background: #fff6; color: inherit; font-size: 0.7em }
 
-@media (hover: none), (orientation: portrait), (height < 520px) {
+@media (hover: none), (height < 520px) {
   kbd { display: none }
 }
 
@@ -112,23 +114,22 @@ kbd { position: absolute; top: 0.6em; right: 0.6em; background: #fff6; color: in
 :global(.panorama) .favorite { align-self: end; font-size: clamp(0.8em, 11px, 0.88em) }
 :global(.panorama) .forecast { grid-column: span 2; flex-direction: row; gap: 0.3em }
 
-@media (orientation: portrait) {
-  .receipt {
-    left: calc(var(--left) * var(--unit));
-    top: calc((var(--top) - 8) * var(--unit));
-    translate: 0 -100%;
-    width: calc(230 * var(--unit));
-    font-size: calc(21 * var(--unit));
-  }
-
-  /* Any taller, and the longest would reach into the pot. */
-  .receipt strong { font-size: 1.9em }
-
-  .seat { font-size: calc(25 * var(--unit)) }
-  .caption { inset: 9.1em 0.25em 0; grid-template-rows: 2.4em 3.45em 1fr }
-  .favorite { place-self: center end; font-size: 0.82em }
-  .outlook, .promise { font-size: max(11px, 0.82em); line-height: 1.15 }
+:global(.portrait) .receipt {
+  left: calc(var(--left) * var(--unit));
+  top: calc((var(--top) - 8) * var(--unit));
+  translate: 0 -100%;
+  width: calc(230 * var(--unit));
+  font-size: calc(21 * var(--unit));
 }
+
+/* Any taller, and the longest would reach into the pot. */
+:global(.portrait) .receipt strong { font-size: 1.9em }
+
+:global(.portrait) .seat { font-size: calc(25 * var(--unit)) }
+:global(.portrait) .caption { inset: 9.1em 0.25em 0; grid-template-rows: 2.4em 3.45em 1fr }
+:global(.portrait) .favorite { place-self: center end; font-size: 0.82em }
+:global(.portrait) :is(.outlook, .promise) { font-size: max(11px, 0.82em); line-height: 1.15 }
+:global(.portrait) kbd { display: none }
 
 /* A small placemat has room for only one legible line under the slip, so the other goes above it. */
 @container (width < 760px) or (height < 430px) {

@@ -16,13 +16,13 @@
   place-self: center;
   width: 30cqw;
   height: 62cqh;
-  border-radius: 55% 55% 40% 40% / 70% 70% 40% 40%;
+  border-radius: var(--dumpling-shape);
   background: #fff;
   font-size: 48cqh;
   line-height: 1;
 }
 
-.found { background: #9dffe7 }
+.found { background: var(--pale-mint) }
 
 .tick {
   position: absolute;
@@ -32,7 +32,7 @@
   height: 0.6em;
   padding: 0.06em;
   border-radius: 50%;
-  background: #14803c;
+  background: var(--green);
   box-shadow: 0 0 0 1px #fff;
   color: #fff;
   stroke-width: 4;
@@ -56,7 +56,7 @@
   background: linear-gradient(to right, var(--gold) calc(var(--share) * 100%), #fff3 0);
 }
 
-.urgent { background: #b3141f; color: #fff }
+.urgent { background: var(--warning-red); color: #fff }
 
 @media (prefers-reduced-motion: no-preference) {
   .urgent { animation: shake 1s 5 }

@@ -35,16 +35,21 @@ button { height: auto; min-height: 0; padding: 0.6em 0.2em; font-size: inherit }
   .heats [aria-pressed="true"] small { color: inherit }
 }
 
-@media (orientation: portrait) {
-  /* There's no hint yet, so the card can use its row, and stay off the pot. */
-  .welcome { inset: auto 1% calc(6px - var(--hint-height)); translate: none; gap: 0.6em; padding: 1em 1.1em; font-size: max(12px, 25 * var(--unit)) }
-  h2 { font-size: 1.7em }
-  ol { gap: 0.45em }
+/* There's no hint yet, so the card can use its row, and stay off the pot. */
+:global(.portrait) .welcome {
+  inset: auto 1% calc(6px - var(--hint-height));
+  translate: none;
+  gap: 0.6em;
+  padding: 1em 1.1em;
+  font-size: max(12px, 25 * var(--unit));
 }
 
+:global(.portrait) h2 { font-size: 1.7em }
+:global(.portrait) ol { gap: 0.45em }
+
 /* A small stage has no room beside the pot, so the card uses the margin, and then covers the pot. */
-@media (orientation: landscape) and (height < 520px), (orientation: landscape) and (width < 760px) {
-  .welcome {
+@media (height < 520px), (width < 760px) {
+  :global(:is(.landscape, .panorama)) .welcome {
     left: auto;
     right: max(-12%, 50% - 49cqw);
     width: min(98cqw, max(58%, 320px));
@@ -53,8 +58,8 @@ button { height: auto; min-height: 0; padding: 0.6em 0.2em; font-size: inherit }
     padding: 0.9em;
   }
 
-  h2 { font-size: 1.5em }
-  ol { gap: 0.3em }
+  :global(:is(.landscape, .panorama)) h2 { font-size: 1.5em }
+  :global(:is(.landscape, .panorama)) ol { gap: 0.3em }
 }
 
 @media (height < 360px) {
