@@ -1,18 +1,107 @@
 # Dumpling Pot Dice
 
-A dice game that keeps boiling. Dumplings bob up showing a number, sink, and come back rerolled and
-with one more star, until their seams split and they burst. Scoop them in clusters, and fill three
-guests' bowls with matches, runs and totals. Fill their orders in time for a bonus, which bursts eat
-into.
+Dumpling Pot Dice is a real-time dice game for one player who finds dice games too slow. The dice are
+dumplings in a boiling pot. Each bobs up showing a number, sinks, and comes back rerolled and with
+one more star, until its seam splits and it bursts. You scoop them in clusters, and fill three
+guests' bowls with matches, runs and totals. Stars are worth points, so it pays to wait, but not for
+too long.
 
-It's a web page on a 2D canvas, written in Stet. Stet's pages are experimental, and this one has
-been tried only in Chromium.
+It's a web page on a 2D canvas, written in Stet, and you can play it with a mouse, fingers or keys.
+Stet's pages are experimental, and this one has been tried only in Chromium.
 
-    stet run --watch                  # serves it at http://127.0.0.1:8080 (Node 22.15 or later)
+## Play a first bowl
+
+You need Stet, and Node 22.15 or later. Start the game from this folder.
+
+    stet run --watch
+
+Then open <http://127.0.0.1:8080/?pot=gyoza>. A pot with a name always has the same dumplings, so
+your meal will go as this one does. Read it through first, because both scoops have to be made in
+the first eight seconds. If you're too late, reload the page.
+
+1. Leave the heat on Simmer, and press "Start cooking". Fox's placemat shows an order for 3, 4, 5.
+2. Point at the middle of the pot. After about four seconds, three dumplings glow there, and the hint
+   says "Press and let go to scoop 4, 5, 6". Do that, and then press Fox's bowl.
+3. Scoop the 3, 4, 6 at the lower left of the pot in the same way. Fox's placemat now says "Scores 66"
+   and "Fills the order".
+4. Press Fox's bowl again. It's full, so it's served, and you get this receipt.
+
+        +66
+        Run of four   32
+        Total of 10    4
+        Order         30
+
+The run is 3, 4, 5, 6. It has four stars at 4 points each, and Fox pays double for runs. The other 4
+and 6 total 10, and have two stars at 2 points each. The bowl also holds Fox's order, which earns
+the bonus of 30.
+
+## What is proved, and what is only tested
+
+Stet's prover checks a claim for every input, while a test tries only some. These commands run both.
+The tests need Chromium and Python, and take about 17 minutes.
+
     stet prove --thorough
-    stet test --thorough --scripts    # needs Chromium and Python, and takes about 17 minutes
+    stet test --thorough --scripts
 
-## How to play
+These things are proved, with times on the game's own clock.
+
+- **The ladle takes exactly what's marked.** Each frame marks just the dumplings that are up and within
+  reach of an empty ladle. The compiler checks that only a frame cooks, stirs or marks a meal's
+  dumplings, and that only the code for letting go can scoop.
+- **No dumpling bursts without warning.** Unless it's scooped, it leaves the pot only after it has
+  been split for two seconds, even if it's stirred.
+- **No dumpling is lost.** All 96 are always accounted for, and a meal is over just when they're all in
+  bowls or burst. Each keeps its number while it's up, gains one star with each dive, doesn't split
+  with fewer than three, and takes its number and stars to the chosen guest's bowl, in order.
+- **Each full bowl is served, and scored by its best division.** Its combinations are real, share no
+  dumpling and pay their prices. A served bowl never changes, and a meal's points are exactly those
+  divisions plus their bonuses. A tip serves exactly the bowls that were forecast for it.
+- **A bonus is paid just when a served bowl holds its guest's open order.** No order pays twice, and
+  the bonus starts, rises and falls as the rules say. An order suits its guest, differs from the last,
+  follows the pot's own series, and is missed just when its time is up.
+- **A guest eats one bowl at a time.** A bowl that joins the line keeps its place and its whole time.
+- **A stir is an early dive, and never an extra one.** It changes nothing outside the pot, and never
+  happens in a pause or on the welcome card. Taken one at a time, a dumpling keeps its rolls, and an
+  overcooked one bursts within 2.5 seconds, and no later than it would have.
+- **No tone goes to the speaker while the sound is off.** The compiler checks that only speaker.stet
+  can use the browser's audio.
+- **A pot is random only if the address names none.**
+
+Everything else is only tested, mostly by playing the page in Chromium and reading it back.
+
+- **No proof says what the page shows.** The tests check that the marked dumplings glow, that the
+  ladle's reach is its rim, that a seam can be seen until its burst, and that the placemats, receipts
+  and tally are right. They also restart the browser's graphics, and try both high-contrast themes.
+- **No proof says what a press, a key or a swipe does,** or how the game's clock follows real time.
+- **The game's own figures are only tested.** Those are the prices, who favors what, the times at each
+  heat, the count of filled orders, and that the rolls are fair and the orders vary.
+- **So is how the parts work together.** The tests check that a name always gives the same pot, that
+  each served bowl joins its guest's line, that every overcooked dumpling in a meal bursts in time,
+  that no stir is saved up or made once the meal is over, that a meal ends, and that best scores are
+  saved.
+
+The tests' touch screen, graphics processor and themes are emulated. Nothing checks speaker.stet
+itself, how the tones sound, or zooming with two fingers.
+
+## The rules
+
+### The meal
+
+- A meal is 96 dumplings, at one of three heats. It ends with a tally of points, burst skins, and
+  orders filled and missed, which waits until the last bowl has been eaten.
+- The ranks are Kitchen helper from 1 point, Home cook from 800, Night market favorite from 1,500,
+  Head chef from 2,200 and Dumpling legend from 3,000. Points always include bonuses.
+- The browser keeps your best score at each heat, from the moment that a meal is over. One that's
+  reloaded or given up before then is lost, with no tally or record.
+- An address that ends in `?pot=` and any number or word always gives the same dumplings and the
+  same series of orders. However you stir, each dumpling shows the same number for the same stars.
+  Where they drift depends on the screen's frame rate too.
+- A pause stops the cooking, the eating and the orders' clocks.
+- A frame moves the game's clock on by 50 milliseconds at most. So it never runs faster than a real
+  one, and below 20 frames a second it runs slower.
+- With the sound off, no tone starts. One that has started plays out, for half a second at most.
+
+### The controls
 
 | To | Mouse or finger | Keys |
 |-|-|-|
@@ -20,89 +109,78 @@ been tried only in Chromium.
 | Scoop all that glows | Press, and let go | Let go of Space |
 | Tip the ladle | Press a bowl, or drag to it | 1, 2 or 3 |
 | Stir the pot | Press Stir | S |
-| Pause | The pause button, or leave the window | Escape |
+| Pause | Press the pause button, or leave the window | Escape |
 
-- A tap that's over before anything has glowed takes nothing, and nor does a touch that the browser
-  cancels.
-- A press that's held through a pause goes on as before. One that's let go during the pause takes
-  nothing, and nor does the click or key that ends it.
+- Letting go takes just what glowed in the last frame, even if you've moved or stirred since. So a
+  tap that's over before anything has glowed takes nothing. Nor does a touch that the browser cancels.
+- One press of Escape pauses, whatever the pointer or the focus is on.
+- A press can be held through a pause. One that's let go during the pause takes nothing, and nor does
+  the click or key that ends the pause.
 - The page can't hear a release in another window. So if you leave with the ladle dipped, it stays
   dipped until the page learns otherwise, but it follows the mouse, and any new press takes it over,
   except a finger's on the cloth.
-- One press of Escape pauses, whatever the pointer or the focus is on.
-- A bowl is served when it has six dumplings. What doesn't fit starts that guest's next bowl.
-- A full bowl scores at once, and play goes on while it's eaten. Each guest eats one bowl at a time,
-  in the order in which they filled, and doesn't wait for the other guests. A pause stops the eating.
-- A bowl's receipt comes when its turn does, and stays until the next scoop or that guest's next
-  bowl. If one ladleful filled several, it says which this is, as in "Bowl 1 of 2".
-- Each combination pays so much for every star in it. The page's help lists the prices. Panda pays
-  double for matches, Fox for runs, and Frog for totals of 10 or 21.
-- A meal is 96 dumplings, and ends with a tally of points, burst skins, and orders filled and missed.
-  A bowl that isn't full scores nothing. The tally waits until the last bowl has been eaten.
-- Points and best scores include bonuses. The ranks are Kitchen helper from 1, Home cook from 800,
-  Night market favorite from 1,500, Head chef from 2,200 and Dumpling legend from 3,000.
-- A reload loses an unfinished meal, and a meal that's given up before it's over has no tally or
-  record.
-- The browser keeps your best score at each of three heats, from the moment that the meal is over.
-- An address that ends in `?pot=42`, or any other number or word, always gives the same dumplings,
-  and each guest the same series of orders, so a friend can try your pot. Where the dumplings drift
-  depends on the screen's frame rate too.
-
-### Fingers
-
-- Every button answers a tap once, as the finger lifts, whether or not another finger is down. Only
-  Stir acts as it goes down.
-- A finger that slides off a button presses nothing, even if it slides back. Nor does it press a
-  button that has come beneath it, or been covered, since it landed.
 - The ladle goes to the first finger that lands or moves in the pot while it's free, and stays with
   that one until it lifts.
 - A finger that has only been on the cloth keeps the ladle from nobody, and neither moves it nor lets
   go of it. It can drag a loaded ladle to a bowl, unless another finger has held it all that time.
+- A tap presses one button, once, as the finger lifts, whether or not another finger is down. Only
+  Stir acts as it goes down.
+- A finger that slides off a button presses nothing, even if it slides back. Nor does it press a
+  button that has come beneath it, or been covered, since it landed.
 - From the start of a meal until you're back at the welcome card, no swipe on the page leaves it or
-  reloads it. One finger scrolls only the dialogs, and two can still zoom from outside the stage.
+  reloads it. One finger scrolls only the dialogs, and two can zoom from outside the stage.
 
-### Stirring
+### The pot, and stirring it
 
-- A stir sends the dumplings that are up under the broth. It's an ordinary dive, only early: each
-  gains a star, and comes back after the usual time, with the number that it would have shown next,
-  for its usual time at the surface. Those that are already under are left alone.
-- A stir gives no dumpling an extra dive. One that has had its last is overcooked: it stays up, its
-  seam splits if it hasn't yet, and you can still scoop it. Otherwise it bursts within two and a half
-  seconds, and never later than it would have. That's a burst like any other, so the seam shows for
-  two seconds first, and the red ring shows the time that's really left.
+- A dumpling's seam splits after its last dive, when it has three, four or five stars. The seam shows
+  for at least two seconds before it bursts, and a red ring shows the time that's really left.
+- A stir sends the dumplings that are up on their next dive at once, in the next frame that's played.
+  Each gains its star, and comes back after the usual time, for its usual time at the surface. Those
+  that are already under are left alone, and so is everything outside the pot.
+- A dumpling that has had its last dive is overcooked instead. It stays up, its seam splits if it
+  hasn't yet, and you can still scoop it. Otherwise it bursts like any other, within two and a half
+  seconds, and never later than it would have.
 - You can stir as often as you like, whatever the ladle is doing. Holding the key or the button stirs
   once, as it goes down. Nothing stirs during a pause, on the welcome card, or once the meal is over.
-- A stir itself changes nothing in the ladle or the bowls, and no points, order or order's clock.
-  However you stir, each dumpling of a named pot shows the same number for the same stars.
-- A stir takes effect in the next frame that's played. So if you let go of the ladle before that
-  frame, it takes the dumplings that you still see glowing.
 - The broth swirls for a second after each stir. With reduced motion, the swirl fades without turning.
+
+### The bowls
+
+- A bowl is served when it has six dumplings, and one that isn't full scores nothing. What doesn't fit
+  starts that guest's next bowl.
+- A served bowl scores at once, by its best division into combinations, using each dumpling at most
+  once. A combination pays so much for every star in it, and the page's help lists the prices. Panda
+  pays double for matches, Fox for runs, and Frog for totals of 10 or 21.
+- Play goes on while a bowl is eaten. Each guest eats one bowl at a time, in the order in which they
+  filled, and doesn't wait for the other guests.
+- Before you tip, a placemat says what that would score, with any bonus, and says "Fills the order" if
+  it would.
+- A bowl's receipt comes when its turn does, and stays until the next scoop or that guest's next
+  bowl. If one ladleful filled several, it says which this is, as in "Bowl 1 of 2".
+- A bowl's receipt and its row in the tally show the division that it was paid for, and a line,
+  "Order", with any bonus that it earned. The tally shows all six dumplings, and sets apart those
+  that scored nothing.
 
 ### Orders and the bonus
 
 - Each guest always has one order of three numbers. Panda orders three alike, Fox a run of three, and
   Frog three that total 10. A guest never orders the same numbers twice running.
-- An order lasts 45 seconds of play on Simmer, 30 on Boil and 20 on Furious, and a pause stops its
-  clock. Once it's filled or has run out, the next begins at once, with its full time.
-- One that runs out is missed, which costs nothing, and the bowl keeps its dumplings. Orders that are
-  still open when the meal is over are neither filled nor missed.
-- A bowl fills its guest's order if, when it's served, it holds all three numbers on separate
-  dumplings. It doesn't matter when they were poured, or how the bowl is divided. Any other bowl
-  leaves the order open, with its clock running.
-- If a ladleful fills several bowls, each is judged in turn, against the order that's open by then.
+- An order lasts 45 seconds on Simmer, 30 on Boil and 20 on Furious. Once it's filled or has run out,
+  the next begins at once, with its full time.
+- An order that runs out is missed, even in the frame in which the last dumpling bursts. That costs
+  nothing, and the bowl keeps its dumplings. Orders that are still open when the meal is over are
+  neither filled nor missed.
+- Each bowl that's served is judged in turn, against the order that's open by then. It fills the
+  order if it holds all three numbers on separate dumplings, whenever they were poured and however
+  it's divided. Any other bowl leaves the order open, with its clock running.
 - The table has one bonus, which starts each meal at 30. A bowl that fills an order earns it on top of
   its best division, and never doubled. The bonus then rises by 30, to 150 at most.
 - Each burst lowers the bonus by 10, to 30 at least. Points that have been earned are never lost.
 - A placemat shows its order as three dumplings, with a tick on each that the bowl already has, and
   the seconds left. For the last five it turns red and says "Hurry!". A screen reader gets all of that
   in the placemat's name.
-- Before you tip, a placemat says "Fills the order" if it would, and its "Scores" includes the bonus.
-  A bowl's receipt and its row in the tally have a line, "Order", with what it earned when it was
-  served. The tally shows all six dumplings, and sets apart those that scored nothing.
-- The bonus is on the scoreboard, which shows its latest rise or fall for two seconds, or until the
-  next. A burst that lowers it leaves "−10 bonus" where it burst, beneath any dumpling that drifts
-  there.
-- An order that runs out in the very frame in which the last dumpling bursts counts as missed.
+- The scoreboard shows the bonus, with its latest rise or fall for two seconds, or until the next. A
+  burst that lowers it leaves "−10 bonus" where it burst, beneath any dumpling that drifts there.
 
 ### Limits
 
@@ -116,124 +194,27 @@ been tried only in Chromium.
 - If the browser's storage is blocked or full, the notice that says so can cover the placemats'
   forecasts.
 
-## The rules that it keeps
-
-Three things apply to all of these rules.
-- No proof says what the page shows. The tests read that back, from the canvas's pixels too, in
-  Chromium.
-- No proof says what a press or a key does. That the controls scoop, tip, stir and pause when they
-  should is only tested.
-- Times are on the game's clock, which a frame moves on by 50 milliseconds at most. So below 20 frames
-  a second, everything takes longer in real time. That this clock stops in a pause, and never runs
-  faster than a real one, is only tested.
-
-**The ladle takes exactly the dumplings that are highlighted when you release it.**
-- Proved: each frame marks just the dumplings that are up and within reach of an empty ladle, and
-  never one that's under the broth. A scoop moves the marked ones into the ladle, and leaves the rest
-  as they were.
-- Checked by the compiler: in play, dumplings are cooked, stirred and marked only as part of a frame,
-  and only the code for letting go of the ladle can scoop.
-- Only tested: that the marked dumplings are the ones that glow, and that the ladle's reach is its rim,
-  around the pointer.
-- Only tested: that letting go scoops and nothing else does, even if the pointer has just moved, a
-  second finger has taken over, you've just stirred, or the press was held through a pause. Random
-  gestures of three fingers are also compared with a separate model of who has the ladle.
-
-**One tap presses one button, once, and never also what appears beneath the finger afterwards.**
-- Only tested: each button on the welcome card, at the table, in the pause and in the help, in every
-  order in which a second finger can land and lift. On the tally, a second finger sorts the bill and
-  presses "Cook another".
-
-**Each full bowl is scored by its best division, using each dumpling at most once.**
-- Proved: tipping gives the chosen guest the ladle's own numbers and stars, in order, and changes
-  neither the other guests' bowls nor any that has been served. No full bowl is left unserved.
-- Proved: a served bowl's combinations are real matches, runs or totals, and share no dumpling. Each
-  pays its price for every star, or double for the guest's favorite, and no other division is worth
-  more. The meal's points are exactly its served bowls' best divisions plus their bonuses.
-- Only tested: the prices themselves, and which guest favors what. The scores are also compared with a
-  separate model that tries every division.
-
-**A bonus is paid just when a served bowl holds its guest's open order, and no order pays twice.**
-- Proved: each bowl is judged in turn against the order that's open by then. If it has a separate
-  dumpling for each number, it earns the bonus as it then stands, and otherwise it earns none. Filling
-  an order closes it for good, and raises the bonus by 30, to 150 at most.
-- Proved: the bonus starts at 30. A frame lowers it by 10 for each burst, to 30 at least, and changes
-  no bowl that's been served.
-- Proved: an order is of its guest's kind, differs from the one before, and depends only on the pot
-  and on how many that guest has placed. Each begins with the heat's full time, which runs down until
-  the meal is over. It's missed just when that time is up.
-- Only tested: the three times themselves, that orders vary, and the count of filled orders. Generated
-  meals are also compared with a separate model of these rules.
-
-**What a placemat says that tipping scores is what you get by tipping then.**
-- Proved: tipping serves exactly the bowls that were forecast for that ladle and guest, with the same
-  divisions and bonuses.
-- Only tested: that the placemat adds those up and shows them, and keeps up when an order runs out or a
-  burst lowers the bonus.
-
-**Every full bowl is shown with the division that it was paid for, and is paid once.**
-- Proved: a guest is never eating two bowls at once. A bowl that joins a guest's line keeps its
-  place, isn't lost or repeated, loses none of its time by waiting, and isn't cut short.
-- Only tested: that each bowl that's served joins the line, and begins as soon as the one before it
-  ends; how long eating takes; its ribbons and its receipt; that eating adds no points; and that the
-  tally waits for it.
-
-**A stir is an early dive, and never an extra one.**
-- Proved: a stir sends under each dumpling that's up and has a dive left, with one more star and the
-  whole dive ahead of it. It overcooks the others that are up, and leaves alone those that are under.
-- Proved: it changes nothing outside the pot, so not the ladle, the bowls, the points, the bonus, the
-  orders or their clocks.
-- Proved: the pot is never stirred during a pause or on the welcome card. That a press made then isn't
-  saved up for later is only tested, and so is that nothing stirs once the meal is over.
-- Proved, of a single dumpling: stirring and cooking never change which number it shows for which
-  stars. Once it's overcooked, it bursts within 2.5 seconds, and no later than if it had been left
-  alone, however it's stirred again. That this holds for every dumpling in a meal is only tested.
-- Only tested: the times under the broth and at the surface, that holding the key or the button stirs
-  once, and that a meal with no stir plays as it did before there was stirring.
-
-**With the sound off, no sound starts.**
-- Proved, for every handler and task: a tone goes to the speaker only while the sound is on.
-- Checked by the compiler: only speaker.stet can use the browser's audio.
-- Only tested: that Mute turns the sound off, and that the game sends its tones when it's on.
-- Nothing checks speaker.stet itself, which starts a tone as soon as it's given one, or how the tones
-  sound. One that has already started plays out, for half a second at most.
-
-**A dumpling never bursts without first showing a split seam.**
-- Proved: a dumpling bursts only after it has been split for two seconds, and none leaves the pot
-  without that warning unless it's scooped. A stir can't cut those two seconds short.
-- Only tested: that every frame is painted, and shows the seam until the burst. That's tried under the
-  ladle's rim, with reduced motion, at 1, 20 and 100 frames a second, and for an overcooked dumpling.
-- Seams are painted last. Crowded ones are read from the canvas in the opening of four meals, and
-  generated meals, stirred or not, test that each is clear of the other seams for two seconds before
-  it bursts.
-
-It's also proved that the dumplings waiting, cooking, scooped, in bowls and burst always add up to
-96, and that a meal is over just when all 96 are in bowls or burst. A dumpling keeps its number while
-it's up, gains one star with each dive, is scooped with all of its stars, and doesn't split with
-fewer than three. A pot is chosen at random only if the address names none.
-
-These are only tested: that the same name always gives the same pot, that the rolls are fair, that
-dumplings do surface, that a meal does come to an end, and that best scores are saved. So are these,
-by the scripts in test/: that no swipe leaves a meal, that the whole picture comes back when the
-browser restarts its graphics, and that the words are legible and the chosen heat is marked in both
-high-contrast themes. Their touch screen, graphics processor and themes are emulated.
-
 ## The code
 
-It's all in site/src.
+The code is in site/src, where each module has its tests and its styles beside it. The scripts in
+test/ try what a page test can't, such as swipes and high-contrast themes.
 
 | Part | Files |
 |-|-|
-| The rules, with no vars or views | combinations, division, dumpling, currents, pot, orders, bowls, meal |
-| State and input | game, hand, taps, keyboard, records, sound, speaker |
-| The picture | layout, effects, paint/ |
+| The rules, with no vars or views | combinations, division, dumpling, currents, pot, orders, bowls, meal, grip |
+| A proof that the game never runs | overcooking_proof |
+| State | game, welcome_pot, records, sound, speaker |
+| Input | hand, aim, keyboard, taps |
+| The picture | layout, effects, drawn_ladle, paint/ |
 | Views | app, stage, seats, slip, stir, welcome, pause, help, tally, chips |
 
-The stage has three layouts: upright, landscape, and a panorama for a window that's under 520 pixels
-high and at least 1¾ times as wide.
+Start with `run` in stage.stet, which is the frame loop. The stage has three layouts: upright,
+landscape, and a panorama for a window that's under 520 pixels high and at least 1¾ times as wide.
 
 The page tests play through player.tests, which runs a twin of the page's meal to know where to aim.
-In a crowded pot, the twin drifts a few pixels from the page within a minute.
+In a crowded pot, the twin drifts a few pixels from the page within a minute. The scores, the orders
+and who has the ladle are also compared with separate models. Those models and the spec functions
+repeat the code on purpose, so keep them apart from it.
 
 The page uses Stet's look, dialog, tooltips, shortcuts, icons and data_table. The arrows and Space
 are handled without widgets/shortcuts, which hears a key's press but not its release. Keys are heard

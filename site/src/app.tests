@@ -32,15 +32,33 @@ test "the number in the address chooses the dumplings, whatever its sign or size
 
 test "a word in the address chooses the dumplings and the orders" {
   set_time_limit(3m)
-  tab = open_tab("/?pot=gyoza")
-  tab.resize(900, 600)
-  tab.set_frame_rate(20)
-  tab.click(css("#boil"))
-  tab.click("Start cooking")
-  wait(4s)
-  tab.key_down("space")
-  expect tab.texts(css(".hint")) == ["Let go to scoop 4, 5, 6"]
-  expect tab.texts(css(".slip")) == ["5 5 5 26s", "3 4 5 26s", "1 4 5 26s"]
+  var player = sit_down(word: "gyoza")
+  player.boil(80)
+  player.tab.key_down("space")
+  expect player.hint() == "Let go to scoop 4, 5, 6"
+  expect player.tab.texts(css(".slip")) == ["5 5 5 26s", "3 4 5 26s", "1 4 5 26s"]
+}
+
+test "README.md's first bowl goes as shown, for a quick player or a slow one" {
+  set_time_limit(3m)
+  (first_scoop, between_scoops) = each((85, 5), (85, 73), (140, 18))
+  var player = sit_down(heat: :simmer, word: "gyoza")
+  expect player.tab.texts(css("#fox .wanted")) == ["3", "4", "5"]
+  player.point_at(middle)
+  player.boil(first_scoop)
+  expect player.hint() == "Press and let go to scoop 4, 5, 6"
+  player.serve_clusters(:fox, [middle])
+  player.boil(between_scoops)
+
+  // The cluster drifts, so this aims at the middle of its three dumplings.
+  three = player.twin.pot.floaters.filter(it => it.id is 1 | 6 | 11).map(it => it.position)
+  cluster = (three[0] + three[1] + three[2]) / 3.0
+  expect cluster.x < -80.0 and cluster.y > 80.0
+  player.scoop_at(cluster)
+  expect player.hint() == "Choose a bowl for 3, 4, 6"
+  expect player.tab.texts(css("#fox .forecast")) == ["Scores 66 Fills the order"]
+  player.tip(:fox)
+  expect player.receipts() == ["+66 / Run of four 32 / Total of 10 4 / Order 30"]
 }
 
 test "a number that's very long, or isn't whole, also gives the same dumplings each time" {

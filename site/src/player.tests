@@ -1,4 +1,5 @@
 // Plays the page while keeping a twin of its meal, which tells a test where the dumplings are.
+import fnv
 import math { tau }
 import test_tabs { BrowserTab, TestColor, css, open_blank_tab, wait }
 import ./bowls { Guest }
@@ -29,15 +30,22 @@ table window_size(layout: Layout) -> (Int, Int) {
   :portrait  => (390, 800)
 }
 
+// A word names the pot in place of the seed.
 pub fn sit_down(
   layout: Layout = :landscape,
   heat: Heat = :boil,
   seed: Int = 7,
+  word: Str? = none,
   has_touch_screen: Bool = false,
 ) -> Player {
   tab = open_blank_tab()
   if has_touch_screen { tab.add_touch_screen() }
-  tab.visit("/?pot={seed}")
+  (name, twin) = match word {
+    some(named) => ("{named}", Meal(Int(fnv.hash_32(named.bytes)), heat))
+    none => ("{seed}", Meal(seed, heat))
+  }
+
+  tab.visit("/?pot={name}")
   (width, height) = window_size(layout)
   tab.resize(width, height)
   tab.set_frame_rate(20)
@@ -45,7 +53,7 @@ pub fn sit_down(
   tab.click(css("#{heat.name}"))
   tab.click("Start cooking")
   scale = tab.bounding_box(css("#play")).width / layout.width
-  Player { tab, twin: Meal(seed, heat), layout, scale }
+  Player { tab, twin, layout, scale }
 }
 
 // Four seconds into a meal on an upright phone.
