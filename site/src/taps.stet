@@ -65,8 +65,7 @@ fn lift(event: TouchEvent) {
   }
 }
 
-// `detail` is the click_count. A count of 1 tells stir.stet that a pointer made it, and has
-// stirred.
+// `detail` is the click_count. A count of 1 tells stir.stet that a pointer made the click.
 action click(button: HTMLButtonElement) {
   queue if running
 
